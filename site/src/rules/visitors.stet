@@ -1,0 +1,86 @@
+// How visitors get from a glass case to a life. Nothing here imports the dancer's real life, so
+// they can't go by her tags, or by anything that stays in the storeroom.
+import ./kinds { Kind }
+import ./stories { Story }
+import ./themes { Theme }
+import ./years { Decade, Year, decade_count, decade_of }
+
+// All that a visitor can see of an object.
+pub data Exhibit { kind: Kind, year: Year }
+
+// Why visitors believe what they do about a decade: the story explains an exhibit from it, its
+// exhibits force an exception to the story, or it has none and the story fills the gap.
+pub type Basis = evidence | exception | gap
+
+// The visitors' claim about one decade.
+pub data Belief { theme: Theme, basis: Basis }
+
+// The life that visitors go home with, which has a belief for each decade.
+pub data Reading { story: Story, beliefs: List<Belief> } where beliefs.size == decade_count
+
+pub fn explains(story: Story, exhibit: Exhibit) -> Bool {
+  theme = story.theme_in(decade_of(exhibit.year))
+  exhibit.kind.face == theme or exhibit.kind.stretch == theme
+}
+
+pub fn count_explained(story: Story, exhibits: [Exhibit]) -> Int {
+  exhibits.count(exhibit => explains(story, exhibit))
+}
+
+pub fn choose_story(exhibits: [Exhibit]) -> Story {
+  // No story explains more of the exhibits, and none that explains as many is simpler.
+  claim every other: Story {
+    count_explained(other, exhibits) <= count_explained(result, exhibits)
+  }
+
+  claim every other: Story {
+    if count_explained(other, exhibits) == count_explained(result, exhibits) {
+      result.turns() <= other.turns()
+    }
+  }
+
+  Story.all.min_by(story => (-count_explained(story, exhibits), story.turns()))
+    else panic("there are no stories")
+}
+
+pub fn infer(exhibits: [Exhibit]) -> Reading {
+  claim result.story == choose_story(exhibits)
+  claim every decade: Decade {
+    is_grounded(result.beliefs[decade], decade, result.story, exhibits)
+  }
+
+  story = choose_story(exhibits)
+  Reading {
+    story,
+    beliefs: List.filled_by(decade_count, decade => believe(story, decade, exhibits)),
+  }
+}
+
+// Visitors leave their story only for an exhibit from that decade, which they take at face value.
+spec fn is_grounded(belief: Belief, decade: Decade, story: Story, exhibits: [Exhibit]) -> Bool {
+  is_shown = any exhibit in exhibits { decade_of(exhibit.year) == decade }
+  fits = any exhibit in exhibits {
+    decade_of(exhibit.year) == decade and explains(story, exhibit)
+  }
+
+  match belief.basis {
+    :gap => not is_shown and belief.theme == story.theme_in(decade)
+    :evidence => fits and belief.theme == story.theme_in(decade)
+    :exception => not fits and any exhibit in exhibits {
+      decade_of(exhibit.year) == decade and exhibit.kind.face == belief.theme
+    }
+  }
+}
+
+fn believe(story: Story, decade: Decade, exhibits: [Exhibit]) -> Belief {
+  claim is_grounded(result, decade, story, exhibits)
+
+  theme = story.theme_in(decade)
+  dated = exhibits.filter(exhibit => decade_of(exhibit.year) == decade)
+  if dated.any(exhibit => explains(story, exhibit)) { return Belief { theme, basis: :evidence } }
+
+  // The kind settles a tie, so that it never matters which exhibit went into the case first.
+  earliest = dated.min_by(exhibit => (exhibit.year, Int(exhibit.kind)))
+    else return Belief { theme, basis: :gap }
+  Belief { theme: earliest.kind.face, basis: :exception }
+}
