@@ -1,6 +1,7 @@
 import ./childhood
+import ./prime
 
-const all_chapters = childhood.chapters
+const all_chapters = childhood.chapters + prime.chapters
 
 fn objects_of(chapter: Chapter) -> List<Tagged> { chapter.episodes.flat_map(it => it.objects) }
 
