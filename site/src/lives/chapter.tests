@@ -1,7 +1,8 @@
 import ./childhood
+import ./later
 import ./prime
 
-const all_chapters = childhood.chapters + prime.chapters
+const all_chapters = childhood.chapters + prime.chapters + later.chapters
 
 fn objects_of(chapter: Chapter) -> List<Tagged> { chapter.episodes.flat_map(it => it.objects) }
 
