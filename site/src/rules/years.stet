@@ -8,6 +8,8 @@ pub type Year = Int where 1910 <= it <= 1989
 // Decade 0 is the 1910s.
 pub type Decade = Int where 0 <= it < decade_count
 
+pub const decades: List<Decade> = [0, 1, 2, 3, 4, 5, 6, 7]
+
 // A run of years, including both ends.
 pub data Span { from: Year, to: Year } where from <= to
 

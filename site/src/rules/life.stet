@@ -1,0 +1,67 @@
+// What really happened, and what it left behind.
+import ./kinds { Kind }
+import ./themes { Theme }
+import ./visitors { Exhibit, Reading }
+import ./years { Decade, Span, Year, decade_count, decade_of }
+
+pub const case_size = 6
+pub const inherited_count = 60
+pub const acquaintance_count = 5
+pub const object_count = inherited_count + acquaintance_count
+pub const event_count = 24
+
+pub type EventId = Int where 0 <= it < event_count
+pub type AcquaintanceId = Int where 0 <= it < acquaintance_count
+
+// The inherited objects come first, and then each acquaintance's keepsake.
+pub type ObjectId = Int where 0 <= it < object_count
+
+pub data Dancer { name: Text, home: Text, born: Int, died: Int }
+pub data Event { year: Year, account: Text }
+
+// An object has no date of its own, so it can't disagree with the one event that it belongs to.
+pub data Object { kind: Kind, tag: Text, event: EventId }
+
+// `testimony` is about the decade in which they knew her best.
+pub data Acquaintance { name: Text, relation: Text, knew: Span, knew_best: Decade, testimony: Text }
+
+// `truth` has the real theme of each decade.
+pub data Life {
+  dancer: Dancer,
+  truth: List<Theme> where it.size == decade_count,
+  events: List<Event> where it.size == event_count,
+  objects: List<Object> where it.size == object_count,
+  acquaintances: List<Acquaintance> where it.size == acquaintance_count,
+}
+
+pub fn keepsake_of(giver: AcquaintanceId) -> ObjectId { inherited_count + giver }
+
+pub fn giver_of(id: ObjectId) -> AcquaintanceId? { AcquaintanceId.of(id - inherited_count) }
+
+pub fn Life.year_of(self, id: ObjectId) -> Year { @events[@objects[id].event].year }
+
+pub fn Life.exhibit(self, id: ObjectId) -> Exhibit {
+  Exhibit { kind: @objects[id].kind, year: @year_of(id) }
+}
+
+pub fn Life.reading_of(self, shown: [ObjectId]) -> Reading {
+  visitors.infer(shown.map(id => @exhibit(id)))
+}
+
+// Two cases that look alike are read alike, however much the lives behind them differ.
+pub proof fn only_the_case_counts(a: Life, in_a: [ObjectId], b: Life, in_b: [ObjectId]) {
+  require in_a.size == in_b.size
+  require every i in 0..in_a.size {
+    a.objects[in_a[i]].kind == b.objects[in_b[i]].kind and a.year_of(in_a[i]) == b.year_of(in_b[i])
+  }
+
+  claim a.reading_of(in_a) == b.reading_of(in_b)
+}
+
+// Returns how many decades the visitors have right.
+pub fn Life.justice(self, reading: Reading) -> Int {
+  claim (result == decade_count)
+    == (every decade: Decade { reading.beliefs[decade].theme == @truth[decade] })
+
+  years.decades.count(decade => reading.beliefs[decade].theme == @truth[decade])
+}
