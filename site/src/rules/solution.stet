@@ -37,10 +37,10 @@ fn honest_objects(life: Life, decade: Decade) -> List<ObjectId> {
 }
 
 // `choices` has the decades that haven't been decided yet.
-fn extend(life: Life, choices: [Choice], take chosen: List<ObjectId>) -> List<ObjectId>? {
+fn extend(life: Life, choices: [Choice], chosen: [ObjectId]) -> List<ObjectId>? {
   if chosen.size == case_size {
     if life.justice(life.reading_of(chosen)) < decade_count { return none }
-    return chosen
+    return copy chosen
   }
 
   if chosen.size + choices.size < case_size { return none }
