@@ -1,6 +1,7 @@
 // The player's progress: what's in the case, and the exhibitions that have opened.
 import json { Json }
-import ./life { ObjectId, acquaintance_count, case_size, inherited_count }
+import ./life { Life, ObjectId, acquaintance_count, case_size, inherited_count, object_count }
+import ./years { Decade, decade_of }
 
 pub const exhibition_count = 3
 
@@ -89,4 +90,14 @@ pub fn Curation.close(edit self) {
 
   if @phase != :opening { return }
   @phase = if @exhibitions.size < exhibition_count { :arranging } else { :finished }
+}
+
+// Returns the museum's objects from one decade, oldest first.
+pub fn Curation.box(self, lived: Life, decade: Decade) -> List<ObjectId> {
+  var found = List<ObjectId>()
+  for id in 0..object_count {
+    if @owns(id) and decade_of(lived.year_of(id)) == decade { found.push(id) }
+  }
+
+  found.sorted_by(id => lived.year_of(id))
 }

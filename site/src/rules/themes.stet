@@ -1,11 +1,11 @@
 // What a decade of a life can be about. Both the truth and the visitors' stories are told in these.
 pub table Theme | label: Str {
-  fame          | "Famous"
-  love          | "Loved"
-  exile         | "Uprooted"
-  want          | "Poor"
-  hurt          | "Hurt"
-  solitude      | "Alone"
+  fame          | "Fame"
+  love          | "Love"
+  exile         | "Exile"
+  want          | "Poverty"
+  hurt          | "Pain"
+  solitude      | "Solitude"
   teaching      | "Teaching"
-  defiance      | "Defiant"
+  defiance      | "Defiance"
 }
