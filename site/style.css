@@ -22,6 +22,7 @@ h1, h2, h3 { font-weight: 400; letter-spacing: 0; }
 .masthead p { margin: 0; font-size: 1.1rem; font-style: italic; }
 
 main { display: grid; grid-template-columns: minmax(0, 9fr) minmax(0, 11fr); gap: 24px; align-items: start; }
+.gallery { display: grid; gap: 12px; }
 
 /* Each theme has one color, wherever it's named. */
 .theme-fame { --theme: #f2c75c; }

@@ -1,4 +1,7 @@
+import widgets/toasts
 import ./game
+import ./views/case { Case }
+import ./views/placard { Placard }
 import ./views/storeroom { Storeroom }
 
 view Page() {
@@ -10,8 +13,12 @@ view Page() {
       <p>"{dancer.name}, dancer, {dancer.born}–{dancer.died}"</p>
     </header>
     <main>
-      <div></div>
+      <div class="gallery">
+        <Case/>
+        <Placard/>
+      </div>
       <Storeroom/>
     </main>
+    <toasts.ToastList/>
   </div>
 }

@@ -40,6 +40,8 @@ pub fn giver_of(id: ObjectId) -> AcquaintanceId? { AcquaintanceId.of(id - inheri
 
 pub fn Life.year_of(self, id: ObjectId) -> Year { @events[@objects[id].event].year }
 
+pub fn Life.name_of(self, id: ObjectId) -> Text { "{@objects[id].kind.noun}, {@year_of(id)}" }
+
 pub fn Life.exhibit(self, id: ObjectId) -> Exhibit {
   Exhibit { kind: @objects[id].kind, year: @year_of(id) }
 }

@@ -42,6 +42,22 @@
   text-align: center;
 }
 
+.belief {
+  margin-top: 6px;
+  padding: 3px 0;
+  border: 1px solid var(--theme, #5c4d40);
+  border-radius: 4px;
+  background: var(--theme);
+  color: var(--night);
+  font-size: 0.95rem;
+  line-height: 1.1;
+  text-align: center;
+  transition: background 0.3s;
+}
+
+.belief small { display: block; color: inherit; font-size: 0.75rem; }
+.belief.guessed { border-style: dashed; background: none; color: var(--theme, #968573); font-style: italic; }
+
 header { display: flex; flex-wrap: wrap; align-items: center; justify-content: space-between; gap: 6px 16px; }
 h2 { margin: 0; font-size: 1.3rem; }
 h2 small { font-size: 0.95rem; font-style: italic; }
@@ -69,6 +85,9 @@ h2 small { font-size: 0.95rem; font-style: italic; }
 }
 
 .object :global(canvas) { width: 68px; filter: drop-shadow(0 3px 3px #0008); transition: rotate 0.2s, scale 0.2s; }
+.object:hover { background: #ffffff10; }
+.object:hover :global(canvas) { rotate: -6deg; scale: 1.1; }
+.object[aria-pressed="true"] { background: #f0c67c22; box-shadow: inset 0 0 0 2px var(--lamplight); }
 .facts { display: grid; align-content: center; color: var(--muted-foreground); font-size: 0.85rem; line-height: 1.25; }
 .facts b { color: var(--foreground); font-size: 0.95rem; }
 

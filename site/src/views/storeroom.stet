@@ -30,6 +30,17 @@ view BoxFront(decade: Decade) {
 
   <JumblePicture kinds={@kinds}/>
   <span class="carton">{decade_name(decade)}</span>
+  if game.reading is some(reading) {
+    belief = reading.beliefs[decade]
+    <span class="belief theme-{belief.theme.name}" class.guessed={belief.basis == :gap}>
+      <small>
+        if belief.basis == :gap { "They guess " } else { "They see " }
+      </small>
+      {belief.theme.label}
+    </span>
+  } else {
+    <span class="belief guessed"><small>"They see "</small> "Nothing"</span>
+  }
 }
 
 view BoxHeading(decade: Decade) {
@@ -42,11 +53,16 @@ view BoxHeading(decade: Decade) {
 
 view TaggedObject(id: ObjectId) {
   object = game.life.objects[id]
+  is_shown = game.progress.shown.has(id)
 
-  <div class="object">
+  <button
+    class="plain object"
+    aria-pressed={is_shown}
+    on.click={if is_shown { game.take_out(id) } else { game.put_in(id) }}
+  >
     <ObjectPicture kind={object.kind}/>
     <span class="facts">
-      <b>"{object.kind.noun}, {game.life.year_of(id)}"</b>
+      <b>{game.life.name_of(id)}</b>
       <span>
         "Suggests " <span class="theme-{object.kind.face.name} word">{object.kind.face.label}</span>
       </span>
@@ -56,5 +72,5 @@ view TaggedObject(id: ObjectId) {
       </span>
     </span>
     <span class="tag">{object.tag}</span>
-  </div>
+  </button>
 }

@@ -1,0 +1,25 @@
+// Steps for page tests, which all play the first bequest. That life's decades were really about
+// defiance, fame, pain, teaching, defiance, poverty, love and solitude.
+import test_tabs { BrowserTab, css }
+
+// The Prodigy explains all of these but the flag. It's wrong about the 1910s, 1940s and 1970s.
+pub const prodigy: List<Text> = [
+  "Medal, 1919",
+  "Stained shoes, 1922",
+  "X-ray, 1933",
+  "Pill bottle, 1941",
+  "Red flag, 1956",
+  "Empty purse, 1960",
+]
+
+// Opens the right box, and clicks an object such as "Medal, 1919".
+pub fn pick(tab: BrowserTab, name: Str) {
+  year = name.cut_last(' ').1?.to_int() else panic("{name} has no year")
+  tab.click(css(".carton", text: "{year / 10}0s"))
+  tab.click(css(".object b", text: name))
+}
+
+pub fn fill_case(tab: BrowserTab, names: [Text]) {
+  while tab.count(css(".case li button")) > 0 { tab.click(css(".case li:first-child button")) }
+  for name in names { pick(tab, name) }
+}
