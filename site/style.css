@@ -13,7 +13,7 @@
   --lamplight: #f0c67c;
 }
 
-body { background: var(--night); }
+html, body { background: var(--night); }
 h1, h2, h3 { font-weight: 400; letter-spacing: 0; }
 
 .museum { max-width: 1500px; margin: 0 auto; padding: 0 24px 24px; background: none; }

@@ -1,6 +1,7 @@
 import widgets/toasts
 import ./game
 import ./views/case { Case }
+import ./views/gallery { Gallery }
 import ./views/placard { Placard }
 import ./views/storeroom { Storeroom }
 
@@ -14,6 +15,7 @@ view Page() {
     </header>
     <main>
       <div class="gallery">
+        <Gallery/>
         <Case/>
         <Placard/>
       </div>

@@ -1,0 +1,68 @@
+// The large canvas, with the case and its shadow.
+import browser
+import ../game
+import ../paint/painter { paint_scene }
+import ../paint/point { at }
+import ../paint/scene { Display, Item, Scene, find_in_pile }
+
+// After this many seconds, everything in a scene has come to rest.
+const settling_time = 10.0
+
+live display = Display {
+  items: game.progress.shown.map(id => Item { id, kind: game.life.objects[id].kind }),
+}
+
+live description = match game.reading {
+  some(_) => "A pile of objects in a glass case"
+  none => "An empty glass case, and a bare wall"
+}
+
+pub view Gallery() {
+  <canvas
+    id="gallery"
+    role="img"
+    aria-label={@description}
+    on.click={take_from_pile(event)}
+    on.mount={await animate(element)}
+  ></canvas>
+}
+
+fn take_from_pile(event: PointerEvent) {
+  scale = scene.width / event.width
+  index = find_in_pile(at(event.x * scale, event.y * scale), game.progress.shown.size) else return
+  game.take_out(game.progress.shown[index])
+}
+
+fn animate(canvas: HTMLCanvasElement) {
+  pen = canvas.get_context("2d") else return
+  stencil = new_stencil() else return
+  var current = Scene {}
+  var last_frame = await Window.next_frame()
+  loop {
+    now = await Window.next_frame()
+    if Window.matches_media("(prefers-reduced-motion: reduce)") {
+      current = Scene {}
+      current.advance(@display, settling_time)
+    } else {
+      current.advance(@display, (now - last_frame) / 1000.0)
+    }
+
+    last_frame = now
+    fit_to_screen(canvas)
+    paint_scene(pen, stencil, current, game.life.dancer.name)
+  }
+}
+
+fn new_stencil() -> CanvasRenderingContext2D? {
+  canvas = document.create_element("canvas")
+  canvas.width = scene.width
+  canvas.height = scene.height
+  canvas.get_context("2d")
+}
+
+fn fit_to_screen(canvas: HTMLCanvasElement) {
+  pixels = (F64(canvas.client_width) * window.device_pixel_ratio).to_int_clamped(1, 1440)
+  if canvas.width == pixels and canvas.height == pixels * 3 / 4 { return }
+  canvas.width = pixels
+  canvas.height = pixels * 3 / 4
+}
