@@ -1,5 +1,5 @@
 import test_tabs { BrowserTab, css, open_tab, wait }
-import ./playing { fill_case, pick, prodigy }
+import ./playing { fill_case, pick, prodigy, recluse }
 
 with test_tabs
 
@@ -35,4 +35,33 @@ test "a click on the pile takes that object out, and one beside it takes nothing
   }
 
   expect tab.texts(css(".case li button")) == ["1919", "1922", "1941", "1956", "1960"]
+}
+
+// Only the Prodigy has her head at the first point, and only the Recluse has a cat at the second.
+fn shadows(tab: BrowserTab) -> (Bool, Bool) {
+  wait(4s)
+  (is_dark(tab, 520, 119), is_dark(tab, 352, 416))
+}
+
+test "the shadow is the figure that visitors see, and goes when the case is emptied" {
+  tab = open_gallery()
+  tab.set_reduced_motion(each(false, true))
+  fill_case(tab, prodigy)
+  expect shadows(tab) == (true, false)
+  fill_case(tab, recluse)
+  expect shadows(tab) == (false, true)
+  expect tab.attribute(css("#gallery"), "aria-label")
+    == "A pile of objects, whose shadow on the wall is The Recluse"
+  fill_case(tab, [])
+  expect shadows(tab) == (false, false)
+}
+
+test "only an object that the story can't explain keeps its own shadow" {
+  tab = open_gallery()
+  fill_case(tab, prodigy[..4])
+  wait(4s)
+  expect not is_dark(tab, 602, 412)
+  pick(tab, "Newspaper, 1952")
+  wait(4s)
+  expect is_dark(tab, 602, 412)
 }

@@ -12,6 +12,16 @@ pub const prodigy: List<Text> = [
   "Empty purse, 1960",
 ]
 
+// The Recluse explains the key, the shoes, the birdcage and the pills.
+pub const recluse: List<Text> = [
+  "Door key, 1916",
+  "Stained shoes, 1922",
+  "Birdcage, 1933",
+  "Pill bottle, 1941",
+  "Red flag, 1956",
+  "Empty purse, 1960",
+]
+
 // Opens the right box, and clicks an object such as "Medal, 1919".
 pub fn pick(tab: BrowserTab, name: Str) {
   year = name.cut_last(' ').1?.to_int() else panic("{name} has no year")

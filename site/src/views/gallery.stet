@@ -1,30 +1,42 @@
 // The large canvas, with the case and its shadow.
 import browser
 import ../game
+import ../paint/figures
 import ../paint/painter { paint_scene }
 import ../paint/point { at }
 import ../paint/scene { Display, Item, Scene, find_in_pile }
+import ../rules/life { ObjectId }
+import ../rules/visitors { explains }
 
 // After this many seconds, everything in a scene has come to rest.
 const settling_time = 10.0
 
 live display = Display {
-  items: game.progress.shown.map(id => Item { id, kind: game.life.objects[id].kind }),
+  items: game.progress.shown.map(id => item(id)),
+  figure: game.reading.map(reading => figures.of_story(reading.story)),
 }
 
 live description = match game.reading {
-  some(_) => "A pile of objects in a glass case"
+  some(reading) => "A pile of objects, whose shadow on the wall is {reading.story.title}"
   none => "An empty glass case, and a bare wall"
 }
 
 pub view Gallery() {
-  <canvas
-    id="gallery"
-    role="img"
-    aria-label={@description}
-    on.click={take_from_pile(event)}
-    on.mount={await animate(element)}
-  ></canvas>
+  // A click on the pile is a shortcut for the buttons below it, which the keyboard can reach.
+  <div role="presentation" on.click={take_from_pile(event)}>
+    <canvas
+      id="gallery"
+      role="img"
+      aria-label={@description}
+      on.mount={await animate(element)}
+    ></canvas>
+  </div>
+}
+
+fn item(id: ObjectId) -> Item {
+  exhibit = game.life.exhibit(id)
+  is_explained = game.reading is some(reading) and explains(reading.story, exhibit)
+  Item { id, kind: exhibit.kind, is_explained }
 }
 
 fn take_from_pile(event: PointerEvent) {
