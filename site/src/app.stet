@@ -1,7 +1,9 @@
 import widgets/toasts
 import ./game
+import ./rules/curation { exhibition_count }
 import ./views/case { Case }
 import ./views/gallery { Gallery }
+import ./views/opening { Opening }
 import ./views/placard { Placard }
 import ./views/storeroom { Storeroom }
 
@@ -12,6 +14,7 @@ view Page() {
     <header class="masthead">
       <h1>"A Life in Six Objects"</h1>
       <p>"{dancer.name}, dancer, {dancer.born}–{dancer.died}"</p>
+      <span class="round">"Exhibition {game.progress.number()} of {exhibition_count}"</span>
     </header>
     <main>
       <div class="gallery">
@@ -19,7 +22,11 @@ view Page() {
         <Case/>
         <Placard/>
       </div>
-      <Storeroom/>
+      match game.progress.phase {
+        :arranging => <Storeroom/>
+        :opening => <Opening/>
+        :finished => <p>"The last exhibition has closed."</p>
+      }
     </main>
     <toasts.ToastList/>
   </div>

@@ -36,3 +36,7 @@ pub fn put_in(id: ObjectId) {
 }
 
 pub fn take_out(id: ObjectId) { @saved.change(it => it.curation.take_out(id)) }
+
+pub fn open() { @saved.change(it => it.curation.open()) }
+
+pub fn close() { @saved.change(it => it.curation.close()) }

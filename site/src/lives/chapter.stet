@@ -10,7 +10,13 @@ pub type Tagged = (Kind, Text)
 pub data Episode { account: Text, objects: List<Tagged> }
 
 // Someone who was there. Their keepsake comes from the chapter's last episode.
-pub data Witness { name: Text, relation: Text, testimony: Text, keepsake: Tagged }
+pub data Witness {
+  name: Text,
+  is_man: Bool = false,
+  relation: Text,
+  testimony: Text,
+  keepsake: Tagged,
+}
 
 // One way to spend a decade. Of its eight objects, only two look like what happened.
 pub data Chapter { theme: Theme, episodes: List<Episode>, witness: Witness }

@@ -22,6 +22,7 @@ pub const chapters: List<Chapter> = [
     ],
     witness: Witness {
       name: "Pim",
+      is_man: true,
       relation: "her little brother",
       testimony: "People queued in the snow to see that child. I held her coat, and they asked to touch it.",
       keepsake: (:medal, "Pinned on me at the palace. For Pim, who had to wait outside."),
@@ -72,6 +73,7 @@ pub const chapters: List<Chapter> = [
     ],
     witness: Witness {
       name: "Osip",
+      is_man: true,
       relation: "a boy from the same boat",
       testimony: "We were children with labels round our necks. She asked at every port if this was where we lived.",
       keepsake: (
@@ -125,6 +127,7 @@ pub const chapters: List<Chapter> = [
     ],
     witness: Witness {
       name: "Tibor",
+      is_man: true,
       relation: "the boy in the next bed",
       testimony: "Years in that ward, in irons to the hip. They only let her dance as a sort of medicine.",
       keepsake: (:crutch, "Outgrown at last. You have it, Tibor, and then throw it in the river."),
@@ -150,6 +153,7 @@ pub const chapters: List<Chapter> = [
     ],
     witness: Witness {
       name: "Anselm",
+      is_man: true,
       relation: "the mail-boat boy",
       testimony: "There wasn't another child for twenty miles. I'd see her on the rocks, curtseying to nobody.",
       keepsake: (:birdcage, "My only company, until I let it go. Take the cage ashore, Anselm."),

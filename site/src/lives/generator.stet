@@ -111,6 +111,7 @@ fn draft_acquaintance(edit rng: Rng, periods: [Period], decade: Decade) -> Acqua
   witness = period.chapter.witness
   Acquaintance {
     name: witness.name,
+    is_man: witness.is_man,
     relation: witness.relation,
     knew: Span { from, to },
     knew_best: decade,

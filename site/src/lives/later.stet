@@ -22,6 +22,7 @@ pub const chapters: List<Chapter> = [
     ],
     witness: Witness {
       name: "Maxwell",
+      is_man: true,
       relation: "her agent",
       testimony: "I had two telephones and they were both for her. Presidents were told to try again on Monday.",
       keepsake: (:medal, "The ninth this year, Maxwell. I am starting to clank."),
@@ -72,6 +73,7 @@ pub const chapters: List<Chapter> = [
     ],
     witness: Witness {
       name: "Yusuf",
+      is_man: true,
       relation: "her neighbour at the hostel",
       testimony: "She kept her watch on the old country's time. Years, and she never once unpacked properly.",
       keepsake: (:suitcase, "I kept it packed for going home. You may as well have it, Yusuf."),
@@ -100,6 +102,7 @@ pub const chapters: List<Chapter> = [
     ],
     witness: Witness {
       name: "Mr Adeyemi",
+      is_man: true,
       relation: "her grocer",
       testimony: "She bought one egg at a time, like a duchess choosing an emerald. I never sent the bill.",
       keepsake: (:thread, "I can't pay, Mr Adeyemi, but bring me your socks."),

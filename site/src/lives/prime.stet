@@ -72,6 +72,7 @@ pub const chapters: List<Chapter> = [
     ],
     witness: Witness {
       name: "Lazar",
+      is_man: true,
       relation: "a clerk at the refugee office",
       testimony: "She was in my queue every morning with no country at all, standing in fifth position.",
       keepsake: (:map, "Every line on it has moved, Lazar. File it under Lost Property."),
@@ -97,6 +98,7 @@ pub const chapters: List<Chapter> = [
     ],
     witness: Witness {
       name: "Bruno",
+      is_man: true,
       relation: "her landlady's son",
       testimony: "She ate what came back on our plates and thought we didn't know. Mother began leaving whole potatoes.",
       keepsake: (:tin, "The last of the rent, Bruno. Tell your mother it is all I have."),
@@ -147,6 +149,7 @@ pub const chapters: List<Chapter> = [
     ],
     witness: Witness {
       name: "Ferdy",
+      is_man: true,
       relation: "the postman",
       testimony: "I was the only soul she saw for years, and she hid from me. I could see her feet under the curtain.",
       keepsake: (:door_key, "In case the milk is still out after a week, Ferdy. Not otherwise."),
@@ -172,6 +175,7 @@ pub const chapters: List<Chapter> = [
     ],
     witness: Witness {
       name: "Emil",
+      is_man: true,
       relation: "her first pupil",
       testimony: "She was in that classroom from dawn, shouting at our knees. Everything I know, she put there.",
       keepsake: (:metronome, "You still rush the adagio, Emil. Take it with you."),
@@ -197,6 +201,7 @@ pub const chapters: List<Chapter> = [
     ],
     witness: Witness {
       name: "Kasimir",
+      is_man: true,
       relation: "a stagehand and forger",
       testimony: "She was arrested four times and corrected the interrogator's posture. Nothing on earth would make her bow.",
       keepsake: (:flag, "Out of my bodice at the curtain call. Hide it, Kasimir, they're coming."),

@@ -41,6 +41,13 @@ pub fn guests_by(exhibition: Int) -> Int {
 
 pub fn Curation.new() -> Curation { Curation { shown: [], exhibitions: [], phase: :arranging } }
 
+// Returns which exhibition is being arranged or shown, counting from 1.
+pub fn Curation.number(self) -> Int {
+  claim 1 <= result <= 3
+
+  if @phase == :arranging { @exhibitions.size + 1 } else { @exhibitions.size }
+}
+
 pub fn Curation.guest_count(self) -> Int { guests_by(@exhibitions.size) }
 
 pub fn Curation.owns(self, id: ObjectId) -> Bool { id < inherited_count + @guest_count() }

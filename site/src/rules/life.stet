@@ -23,7 +23,14 @@ pub data Event { year: Year, account: Text }
 pub data Object { kind: Kind, tag: Text, event: EventId }
 
 // `testimony` is about the decade in which they knew her best.
-pub data Acquaintance { name: Text, relation: Text, knew: Span, knew_best: Decade, testimony: Text }
+pub data Acquaintance {
+  name: Text,
+  is_man: Bool,
+  relation: Text,
+  knew: Span,
+  knew_best: Decade,
+  testimony: Text,
+}
 
 // `truth` has the real theme of each decade.
 pub data Life {

@@ -7,3 +7,5 @@ li { display: grid; height: 60px; margin: 0; }
 li button { display: grid; place-items: center; gap: 0; padding: 2px; border-radius: 6px; background: #2e231d; font-size: 0.8rem; line-height: 1; opacity: 1; }
 li button:enabled:hover { background: #5a2a24; }
 li :global(canvas) { width: 38px; }
+
+.open { flex: 1 0 140px; min-height: 48px; font-size: 1.05rem; }

@@ -1,4 +1,4 @@
-// The six places in the case.
+// The six places in the case, and the button that opens the doors.
 import ../game
 import ../rules/life { case_size }
 import ./pictures { ObjectPicture }
@@ -23,5 +23,14 @@ pub view Case() {
         <li class="vacant" aria-hidden="true">"{place + 1}"</li>
       }
     </ul>
+    if game.progress.phase == :arranging { <OpenButton/> }
   </div>
+}
+
+view OpenButton() {
+  missing = case_size - game.progress.shown.size
+
+  <button class="primary open" disabled={missing > 0} on.click={game.open()}>
+    if missing > 0 { "Pick {missing} more" } else { "Open the doors" }
+  </button>
 }

@@ -1,6 +1,8 @@
 // The small canvases. Each has more pixels than it's shown with, so that it's sharp on any screen.
 import browser
+import ../paint/cameo { cameo }
 import ../paint/drawings { paint_object }
+import ../paint/shapes { paint_shapes }
 import ../rules/kinds { Kind }
 
 pub view ObjectPicture(kind: Kind) {
@@ -31,4 +33,18 @@ fn paint_jumble(canvas: HTMLCanvasElement, kinds: [Kind]) {
     tilt = F64(Int(kind) % 5 - 2) * 0.22
     paint_object(pen, kind, 44.0 + column * 47.0 + row * 12.0, 56.0 + row * 32.0, 80, tilt: tilt)
   }
+}
+
+pub view CameoPicture(is_man: Bool, variety: Size) {
+  <canvas
+    key={(is_man, variety)}
+    width="200"
+    height="240"
+    aria-hidden="true"
+    on.mount={
+      pen = element.get_context("2d") else return
+      pen.scale(2, 2)
+      paint_shapes(pen, cameo(is_man, variety))
+    }
+  ></canvas>
 }

@@ -1,0 +1,48 @@
+import test_tabs { css, open_tab }
+import ./playing { fill_case, pick, prodigy }
+
+with test_tabs
+
+test "the doors stay shut until the case is full" {
+  tab = open_tab("/")
+  fill_case(tab, prodigy[..4])
+  expect tab.is_disabled("Pick 2 more")
+}
+
+test "guests dispute only their own years, and their gifts can be shown next time" {
+  tab = open_tab("/")
+  fill_case(tab, prodigy)
+  tab.click("Open the doors")
+  expect tab.texts(css(".guest h3")) == [
+    "Emil, her first pupil knew her 1940–1948",
+    "Harriet, her lawyer knew her 1952–1958",
+    "Colette, Augustine's niece knew her 1970–1979",
+  ]
+
+  // The 1910s are wrong too, but nobody who's here knew her then.
+  expect tab.texts(css(".objection"))
+    == ["1940–1948: Teaching, not Pain", "1970–1979: Love, not Solitude"]
+  expect tab.has_text(css(".guest:first-child q"), "strong as a horse. She was in that classroom")
+  expect tab.count(css(".approval")) == 1
+  expect tab.texts(css(".gift b")) == ["Metronome, 1948", "Scissors, 1958", "Ring, 1978"]
+
+  tab.click("Back to the storeroom")
+  tab.click("Take out Pill bottle, 1941")
+  pick(tab, "Metronome, 1948")
+  tab.click("Open the doors")
+  expect tab.texts(css(".guest h3 b")) == ["Clothilde", "Minette", "Emil", "Harriet", "Colette"]
+  expect tab.texts(css(".objection"))
+    == ["1910–1919: Defiance, not Fame", "1970–1979: Love, not Solitude"]
+  expect tab.texts(css(".gift b")) == ["Mask, 1919", "Tiara, 1927"]
+}
+
+test "a double click or a reload doesn't cost an exhibition, and the case is locked meanwhile" {
+  tab = open_tab("/")
+  fill_case(tab, prodigy)
+  tab.double_click("Open the doors")
+  tab.reload()
+  expect tab.is_visible("Opening night") and tab.is_visible("Exhibition 1 of 3")
+  expect tab.is_disabled("Take out Medal, 1919")
+  tab.click("Back to the storeroom")
+  expect tab.is_visible("Exhibition 2 of 3")
+}

@@ -1,0 +1,65 @@
+// An opening night, at which the people who knew her have their say.
+import ../game
+import ../rules/curation { exhibition_count, guests_by }
+import ../rules/life { AcquaintanceId, ObjectId, keepsake_of }
+import ../rules/objections
+import ../words/replies
+import ./pictures { CameoPicture, ObjectPicture }
+
+pub view Opening() {
+  held = game.progress.exhibitions.size
+  returning = guests_by(held - 1)
+
+  <section class="opening" aria-labelledby="opening">
+    <header>
+      <h2 id="opening" tabindex="-1" autofocus>"Opening night"</h2>
+      <p>
+        "Some of the crowd knew her. Each speaks only for their own years, and the rest goes unchallenged."
+      </p>
+    </header>
+    <ul>
+      for id in returning..game.progress.guest_count() { <Guest id={id} is_new={true}/> }
+      for id in 0..returning { <Guest id={id} is_new={false}/> }
+    </ul>
+    <button class="primary" on.click={game.close()}>
+      if held < exhibition_count { "Back to the storeroom" } else { "See who she was" }
+    </button>
+  </section>
+}
+
+view Guest(id: AcquaintanceId, is_new: Bool) {
+  reading = game.reading else return
+  person = game.life.acquaintances[id]
+  raised = objections.objections(game.life, person, reading)
+
+  <li class="guest">
+    <CameoPicture is_man={person.is_man} variety={id}/>
+    <div class="speech">
+      <h3>
+        <b>{person.name}</b> ", {person.relation} " <small>"knew her {person.knew.label()}"</small>
+      </h3>
+      for objection in raised key objection.years.from {
+        <q>{replies.protest(person, objection)}</q>
+        <p class="objection">
+          "{objection.years.label()}: "
+          <span class="word theme-{objection.truth.name}">{objection.truth.label}</span>
+          ", not "
+          <s class="word">{objection.believed.label}</s>
+        </p>
+      }
+      if raised.is_empty() {
+        <q>{replies.approvals[id]}</q>
+        <p class="approval">"No objection"</p>
+      }
+    </div>
+    if is_new { <Gift id={keepsake_of(id)}/> }
+  </li>
+}
+
+view Gift(id: ObjectId) {
+  <div class="gift">
+    <small>"Offers you"</small>
+    <ObjectPicture kind={game.life.objects[id].kind}/>
+    <b>{game.life.name_of(id)}</b>
+  </div>
+}
