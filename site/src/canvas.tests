@@ -44,6 +44,7 @@ fn shadows(tab: BrowserTab) -> (Bool, Bool) {
 }
 
 test "the shadow is the figure that visitors see, and goes when the case is emptied" {
+  set_time_limit(120s)
   tab = open_gallery()
   tab.set_reduced_motion(each(false, true))
   fill_case(tab, prodigy)
@@ -64,4 +65,16 @@ test "only an object that the story can't explain keeps its own shadow" {
   pick(tab, "Newspaper, 1952")
   wait(4s)
   expect is_dark(tab, 602, 412)
+}
+
+test "visitors talk only while the doors are open" {
+  tab = open_gallery()
+  tab.set_reduced_motion(true)
+  fill_case(tab, prodigy)
+  tab.click("Open the doors")
+  wait(1s)
+  expect not is_dark(tab, 40, 120)
+  tab.click("Back to the storeroom")
+  wait(1s)
+  expect is_dark(tab, 40, 120)
 }

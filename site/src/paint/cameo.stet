@@ -2,6 +2,7 @@
 import ./shapes { Shape }
 
 const ink = "#2a1a19"
+const frame: List<Shape> = [:oval("#c39a4e", 50, 60, 48, 58), :oval("#ecdcb6", 50, 60, 44, 54)]
 
 const bust = "M34 50C30 24 64 20 66 44L66 49L73 59L67 62L68 66L66 68Q67 78 57 76L56 84Q70 90 73 99Q50 120 25 97Q30 86 40 82Q44 68 34 50Z"
 
@@ -19,12 +20,9 @@ const men: List<Text> = [
 ]
 
 // `variety` chooses the hat or the hair.
-pub fn cameo(is_man: Bool, variety: Size) -> List<Shape> {
+pub fn profile(is_man: Bool, variety: Size) -> List<Shape> {
   styles = if is_man { men } else { women }
-  [
-    :oval("#c39a4e", 50, 60, 48, 58),
-    :oval("#ecdcb6", 50, 60, 44, 54),
-    :fill(ink, bust),
-    :fill(ink, styles[variety % styles.size]),
-  ]
+  [:fill(ink, bust), :fill(ink, styles[variety % styles.size])]
 }
+
+pub fn cameo(is_man: Bool, variety: Size) -> List<Shape> { frame + profile(is_man, variety) }

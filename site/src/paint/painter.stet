@@ -1,6 +1,7 @@
 // Paints a whole frame of the gallery.
 import browser
 import ./body { paint_body }
+import ./crowd { paint_crowd }
 import ./drawings { paint_object }
 import ./room
 import ./scene { Scene, footing, height, object_size, width }
@@ -23,6 +24,7 @@ pub fn paint_scene(pen: Pen, stencil: Pen, scene: Scene, name: Str) {
 
   room.paint_glass(pen)
   room.paint_lamp(pen, scene.seconds)
+  paint_crowd(pen, scene)
 }
 
 fn cut_stencil(pen: Pen, scene: Scene) {

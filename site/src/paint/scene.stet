@@ -23,20 +23,22 @@ const heap: List<Point> = [
   at(602, 412), at(652, 412), at(628, 362), at(678, 362), at(654, 312), at(668, 260),
 ]
 
-pub data Item { id: Int, kind: Kind, is_explained: Bool }
+pub data Item { id: Int, kind: Kind, is_explained: Bool, name: Text, remark: Text }
 
 // What the gallery should show.
-pub data Display { items: List<Item>, figure: Figure? }
+pub data Display { items: List<Item>, figure: Figure?, is_crowded: Bool }
 
 pub data Piece { item: Item, place: Point, tilt: F64, shadow: Point, shadow_size: F64 }
 
-// `presence` is how dark her body is, from 0 to 1, and `costume` is the same for her props.
+// `presence` is how dark her body is, from 0 to 1, and `costume` is the same for her props. `crowd`
+// is how far the visitors have come in.
 pub data Scene {
   pieces: List<Piece> = [],
   figure: Figure = figures.of_story(:star),
   pose: Pose = figures.of_story(:recluse).pose,
   presence: F64 = 0.0,
   costume: F64 = 0.0,
+  crowd: F64 = 0.0,
   blur: F64 = 30.0,
   seconds: F64 = 0.0,
 }
@@ -48,6 +50,7 @@ pub fn Scene.advance(edit self, display: Display, seconds: F64) {
   @seconds += seconds
   @move_pieces(display.items, seconds)
   @move_figure(display.figure, seconds)
+  @crowd = mix(@crowd, if display.is_crowded { 1.0 } else { 0.0 }, ease(3, seconds))
 
   // She comes into focus as the case fills.
   @blur = mix(@blur, 1.5 + 2.5 * F64(pile.size - display.items.size), ease(3, seconds))

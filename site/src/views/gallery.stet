@@ -6,14 +6,19 @@ import ../paint/painter { paint_scene }
 import ../paint/point { at }
 import ../paint/scene { Display, Item, Scene, find_in_pile }
 import ../rules/life { ObjectId }
-import ../rules/visitors { explains }
+import ../rules/visitors { Reading, explains }
+import ../words/remarks { remark }
 
 // After this many seconds, everything in a scene has come to rest.
 const settling_time = 10.0
 
-live display = Display {
-  items: game.progress.shown.map(id => item(id)),
-  figure: game.reading.map(reading => figures.of_story(reading.story)),
+live display = match game.reading {
+  some(reading) => Display {
+    items: game.progress.shown.map(id => item(id, reading)),
+    figure: figures.of_story(reading.story),
+    is_crowded: game.progress.phase == :opening,
+  }
+  none => Display { items: [], figure: none, is_crowded: false }
 }
 
 live description = match game.reading {
@@ -33,10 +38,15 @@ pub view Gallery() {
   </div>
 }
 
-fn item(id: ObjectId) -> Item {
+fn item(id: ObjectId, reading: Reading) -> Item {
   exhibit = game.life.exhibit(id)
-  is_explained = game.reading is some(reading) and explains(reading.story, exhibit)
-  Item { id, kind: exhibit.kind, is_explained }
+  Item {
+    id,
+    kind: exhibit.kind,
+    is_explained: explains(reading.story, exhibit),
+    name: game.life.name_of(id),
+    remark: remark(exhibit, reading),
+  }
 }
 
 fn take_from_pile(event: PointerEvent) {
