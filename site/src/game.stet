@@ -4,11 +4,20 @@ import storage
 import widgets/toasts
 import ./lives/generator { generate }
 import ./rules/curation { Curation }
+import ./rules/knowledge { voucher }
 import ./rules/life { ObjectId }
+import ./rules/themes { Theme }
 import ./rules/visitors
-import ./rules/years { Decade }
+import ./rules/years { Decade, decade_count, decades }
 
-data Saved { bequest: Int = 1, curation: Curation = Curation() }
+type Guesses = List<Theme?> where it.size == decade_count
+
+data Saved {
+  bequest: Int = 1,
+  curation: Curation = Curation(),
+  guesses: Guesses = List.filled(decade_count, none),
+}
+
 Saved is Json
 
 live saved = storage.slot("game", Saved {})
@@ -25,6 +34,15 @@ pub live reading: visitors.Reading? = if @exhibits.is_empty() {
   @life.reading_of(@progress.shown)
 }
 
+// A guest's word takes the place of the player's guess.
+pub live notes = decades.map(decade => {
+  if voucher(@life, @progress, decade) is none {
+    @saved.value.guesses[decade]
+  } else {
+    some(@life.truth[decade])
+  }
+})
+
 pub var open_box: Decade = 0
 
 pub fn look_in(decade: Decade) { @open_box = decade }
@@ -40,3 +58,5 @@ pub fn take_out(id: ObjectId) { @saved.change(it => it.curation.take_out(id)) }
 pub fn open() { @saved.change(it => it.curation.open()) }
 
 pub fn close() { @saved.change(it => it.curation.close()) }
+
+pub fn guess(decade: Decade, theme: Theme?) { @saved.change(it => it.guesses[decade] = theme) }

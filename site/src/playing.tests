@@ -33,3 +33,8 @@ pub fn fill_case(tab: BrowserTab, names: [Text]) {
   while tab.count(css(".case li button")) > 0 { tab.click(css(".case li:first-child button")) }
   for name in names { pick(tab, name) }
 }
+
+pub fn note(tab: BrowserTab, box: Str, theme: Str) {
+  tab.click(css(".carton", text: box))
+  tab.type(css("select"), theme)
+}

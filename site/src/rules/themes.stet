@@ -1,3 +1,5 @@
+import json { Json }
+
 // What a decade of a life can be about. Both the truth and the visitors' stories are told in these.
 pub table Theme | label: Str {
   fame          | "Fame"
@@ -9,3 +11,5 @@ pub table Theme | label: Str {
   teaching      | "Teaching"
   defiance      | "Defiance"
 }
+
+pub Theme is Json

@@ -89,6 +89,7 @@ h2 small { font-size: 0.95rem; font-style: italic; }
 .object:hover :global(canvas) { rotate: -6deg; scale: 1.1; }
 .object[aria-pressed="true"] { background: #f0c67c22; box-shadow: inset 0 0 0 2px var(--lamplight); }
 .facts { display: grid; align-content: center; color: var(--muted-foreground); font-size: 0.85rem; line-height: 1.25; }
+.giver { justify-self: start; padding: 0 6px; border-radius: 3px; background: var(--lamplight); color: var(--night); }
 .facts b { color: var(--foreground); font-size: 0.95rem; }
 
 /* A luggage tag, with clipped corners and an eyelet. */

@@ -1,8 +1,9 @@
 // A box for each decade, and the tagged objects in the one that's open.
 import widgets/tabs
 import ../game
-import ../rules/life { ObjectId }
+import ../rules/life { ObjectId, giver_of }
 import ../rules/years { Decade, decade_name, decades }
+import ./notes { NoteField, NoteMark }
 import ./pictures { JumblePicture, ObjectPicture }
 
 pub view Storeroom() {
@@ -41,6 +42,7 @@ view BoxFront(decade: Decade) {
   } else {
     <span class="belief guessed"><small>"They see "</small> "Nothing"</span>
   }
+  <NoteMark decade={decade}/>
 }
 
 view BoxHeading(decade: Decade) {
@@ -48,6 +50,7 @@ view BoxHeading(decade: Decade) {
 
   <header>
     <h2>"The {decade_name(decade)} " <small>"aged {age} to {age + 9}"</small></h2>
+    <NoteField decade={decade}/>
   </header>
 }
 
@@ -62,6 +65,9 @@ view TaggedObject(id: ObjectId) {
   >
     <ObjectPicture kind={object.kind}/>
     <span class="facts">
+      if giver_of(id) is some(giver) {
+        <span class="giver">"Gift of {game.life.acquaintances[giver].name}"</span>
+      }
       <b>{game.life.name_of(id)}</b>
       <span>
         "Suggests " <span class="theme-{object.kind.face.name} word">{object.kind.face.label}</span>

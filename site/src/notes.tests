@@ -1,0 +1,28 @@
+import test_tabs { css, open_tab }
+import ./playing { fill_case, note, prodigy }
+
+with test_tabs
+
+test "a note is compared with the visitors, and gives nothing away about the truth" {
+  tab = open_tab("/")
+  fill_case(tab, prodigy)
+  note(tab, "1910s", "Fame")
+  note(tab, "1940s", "Teaching")
+  note(tab, "1950s", "Exile")
+  note(tab, "1950s", "not sure yet")
+  tab.reload()
+  expect tab.texts(css(".note"))[..5] == ["✓ Fame?", "no note", "no note", "✗ Teaching?", "no note"]
+  expect tab.value(css("select")) == "fame"
+}
+
+test "guests settle the decades that they knew, and no others" {
+  tab = open_tab("/")
+  fill_case(tab, prodigy)
+  note(tab, "1940s", "Exile")
+  tab.click("Open the doors")
+  tab.click("Back to the storeroom")
+  expect tab.texts(css(".note"))
+    == ["no note", "no note", "no note", "✗ Teaching", "✓ Defiance", "no note", "✗ Love", "no note"]
+  expect tab.texts(css(".vouched")) == ["Emil was there. It was Teaching."]
+  expect tab.texts(css(".giver")) == ["Gift of Emil"]
+}

@@ -1,0 +1,22 @@
+// What the player has been told so far.
+import ./curation { Curation }
+import ./life { Acquaintance, Life }
+import ./years { Decade, years_of }
+
+// A guest either corrects a decade that they knew or lets it stand, and so settles it either way.
+// This returns a guest who has, so the page gives away no decade that nobody has spoken for.
+pub fn voucher(lived: Life, progress: Curation, decade: Decade) -> Acquaintance? {
+  spec met = lived.acquaintances[..progress.guest_count()]
+  claim if result is some(person) {
+    met.has(person) and knew_her_in(person, decade)
+  } else {
+    every person in met { not knew_her_in(person, decade) }
+  }
+
+  guests = lived.acquaintances[..progress.guest_count()]
+  guests.filter(person => knew_her_in(person, decade)).max_by(person => person.knew_best == decade)
+}
+
+fn knew_her_in(person: Acquaintance, decade: Decade) -> Bool {
+  person.knew.overlap(years_of(decade)) is not none
+}
