@@ -3,11 +3,14 @@ import ./game
 import ./rules/curation { exhibition_count }
 import ./views/case { Case }
 import ./views/gallery { Gallery }
+import ./views/handbook { Handbook }
 import ./views/opening { Opening }
 import ./views/placard { Placard }
 import ./views/storeroom { Storeroom }
 
 view Page() {
+  var is_handbook_open = false
+
   dancer = game.life.dancer
 
   <div class="museum dark">
@@ -15,6 +18,7 @@ view Page() {
       <h1>"A Life in Six Objects"</h1>
       <p>"{dancer.name}, dancer, {dancer.born}–{dancer.died}"</p>
       <span class="round">"Exhibition {game.progress.number()} of {exhibition_count}"</span>
+      <button on.click={@is_handbook_open = true}>"How visitors think"</button>
     </header>
     <main>
       <div class="gallery">
@@ -28,6 +32,7 @@ view Page() {
         :finished => <p>"The last exhibition has closed."</p>
       }
     </main>
+    if @is_handbook_open { <Handbook on.close={@is_handbook_open = false}/> }
     <toasts.ToastList/>
   </div>
 }

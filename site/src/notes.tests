@@ -26,3 +26,20 @@ test "guests settle the decades that they knew, and no others" {
   expect tab.texts(css(".vouched")) == ["Emil was there. It was Teaching."]
   expect tab.texts(css(".giver")) == ["Gift of Emil"]
 }
+
+test "the handbook scores each story against the case and the notes" {
+  tab = open_tab("/")
+  fill_case(tab, prodigy)
+  note(tab, "1920s", "Fame")
+  note(tab, "1980s", "Solitude")
+  tab.click("How visitors think")
+
+  // The rows are star, teacher, prodigy, exile, recluse, muse, rebel and martyr.
+  expect tab.texts(css(".explained")) == ["0", "2", "5", "2", "2", "0", "1", "0"]
+  expect tab.texts(css(".agreed")) == ["0", "0", "2", "1", "1", "1", "0", "0"]
+  expect tab.texts(css(".believed")) == ["The Prodigy"]
+  expect tab.texts(css("tr:has(.believed) .beat"))
+    == ["Fame", "Fame", "Pain", "Pain", "Poverty", "Poverty", "Solitude", "Solitude"]
+  tab.press("escape")
+  expect tab.count(css("dialog")) == 0
+}
