@@ -2,6 +2,7 @@ import widgets/toasts
 import ./game
 import ./rules/curation { exhibition_count }
 import ./views/case { Case }
+import ./views/ending { Ending }
 import ./views/gallery { Gallery }
 import ./views/handbook { Handbook }
 import ./views/opening { Opening }
@@ -29,7 +30,7 @@ view Page() {
       match game.progress.phase {
         :arranging => <Storeroom/>
         :opening => <Opening/>
-        :finished => <p>"The last exhibition has closed."</p>
+        :finished => <Ending/>
       }
     </main>
     if @is_handbook_open { <Handbook on.close={@is_handbook_open = false}/> }

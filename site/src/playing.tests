@@ -22,6 +22,23 @@ pub const recluse: List<Text> = [
   "Empty purse, 1960",
 ]
 
+// Each of these is honest enough, but the Teacher ties with the Prodigy at three, and is simpler.
+// It's wrong about the 1920s, 1930s, 1970s and 1980s.
+pub const teacher: List<Text> = [
+  "Red flag, 1916",
+  "Stained shoes, 1922",
+  "X-ray, 1933",
+  "Metronome, 1948",
+  "Red flag, 1956",
+  "Empty purse, 1960",
+]
+
+// The Prodigy explains the tiara and the candle, and fills the 1930s and the 1980s truthfully.
+pub const just: List<Text> = [
+  "Red flag, 1916", "Tiara, 1927", "Metronome, 1948", "Red flag, 1956", "Candle end, 1964",
+  "Scent bottle, 1972",
+]
+
 // Opens the right box, and clicks an object such as "Medal, 1919".
 pub fn pick(tab: BrowserTab, name: Str) {
   year = name.cut_last(' ').1?.to_int() else panic("{name} has no year")
@@ -37,4 +54,10 @@ pub fn fill_case(tab: BrowserTab, names: [Text]) {
 pub fn note(tab: BrowserTab, box: Str, theme: Str) {
   tab.click(css(".carton", text: box))
   tab.type(css("select"), theme)
+}
+
+pub fn exhibit(tab: BrowserTab, names: [Text]) {
+  fill_case(tab, names)
+  tab.click("Open the doors")
+  tab.click(css(".opening > button"))
 }

@@ -1,5 +1,6 @@
 // The figures that the shadow can take.
 import ../rules/stories { Story }
+import ../rules/themes { Theme }
 import ./body { Limb, Pose, Skirt }
 import ./point { Point, at }
 import ./shapes { Shape }
@@ -17,6 +18,19 @@ pub fn of_story(story: Story) -> Figure {
     :muse => muse
     :rebel => rebel
     :martyr => martyr
+  }
+}
+
+pub fn of_theme(theme: Theme) -> Figure {
+  match theme {
+    :fame => star
+    :love => muse
+    :exile => exile
+    :want => pauper
+    :hurt => martyr
+    :solitude => recluse
+    :teaching => teacher
+    :defiance => rebel
   }
 }
 
@@ -189,5 +203,26 @@ const martyr = Figure {
   props: [
     rod(4.5, "M20-246L64-110L84-3M44-250L68-150L64-110M48-158L66-162"),
     rod(9, "M16-246L50-252"),
+  ],
+}
+
+// Bent over a mop.
+const pauper = Figure {
+  pose: Pose {
+    head: at(52, -256),
+    nod: 0.7,
+    chest: at(18, -234),
+    hip: at(-38, -172),
+    back_arm: limb(at(8, -182), at(46, -196), at(58, -198)),
+    front_arm: limb(at(52, -186), at(72, -142), at(78, -128)),
+    back_leg: limb(at(-40, -94), at(-62, -14), at(-36, -3)),
+    front_leg: limb(at(-12, -96), at(-20, -14), at(6, -3)),
+    skirt: Skirt { back: at(-92, -52), front: at(14, -48), sag: 12 },
+  },
+  props: [
+    rod(5, "M40-244L112-30"),
+    solid("M104-40L118-42Q138-20 156 0H84Q100-16 104-40Z"),
+    solid("M-156-52H-102L-110 0H-148Z"),
+    rod(2.5, "M-154-52C-150-90-108-90-104-52"),
   ],
 }

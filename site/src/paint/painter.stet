@@ -11,13 +11,14 @@ import ./shapes { Pen, paint_shapes }
 const floor_shadow = "M294 520Q440 476 570 440H400Q350 456 294 466Z"
 
 // `stencil` is a second canvas, of the scene's own size, on which the shadow is put together.
-pub fn paint_scene(pen: Pen, stencil: Pen, scene: Scene, name: Str) {
+pub fn paint_scene(pen: Pen, stencil: Pen, scene: Scene, caption: room.Caption, plaque: Str) {
   scale = F64(pen.canvas.width) / width
   pen.set_transform(scale, 0, 0, scale, 0, 0)
   room.paint_room(pen)
+  room.paint_caption(pen, caption)
   cut_stencil(stencil, scene)
   cast_shadow(pen, stencil, scale, scene.blur)
-  room.paint_plinth(pen, name)
+  room.paint_plinth(pen, plaque)
   for piece in scene.pieces {
     paint_object(pen, piece.item.kind, piece.place.x, piece.place.y, object_size, tilt: piece.tilt)
   }

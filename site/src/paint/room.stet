@@ -55,12 +55,24 @@ fn paint_floor(pen: Pen) {
   pen.stroke()
 }
 
-pub fn paint_plinth(pen: Pen, name: Str) {
+// The lettering on the wall.
+pub data Caption { lead: Text, title: Text }
+
+pub fn paint_caption(pen: Pen, caption: Caption) {
+  pen.text_align = :left
+  pen.fill_style = "#f0c67c"
+  pen.font = "17px Palatino, Georgia, serif"
+  pen.fill_text(caption.lead, 24, 40, max_width: 220)
+  pen.font = "italic 32px Palatino, Georgia, serif"
+  pen.fill_text(caption.title, 24, 76, max_width: 226)
+}
+
+pub fn paint_plinth(pen: Pen, plaque: Str) {
   paint_shapes(pen, plinth)
   pen.fill_style = "#2a190e"
   pen.font = "17px Palatino, Georgia, serif"
   pen.text_align = :center
-  pen.fill_text(name, 188, 490, max_width: 150)
+  pen.fill_text(plaque, 188, 490, max_width: 150)
 }
 
 pub fn paint_glass(pen: Pen) { paint_shapes(pen, glass) }

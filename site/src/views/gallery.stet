@@ -4,24 +4,42 @@ import ../game
 import ../paint/figures
 import ../paint/painter { paint_scene }
 import ../paint/point { at }
+import ../paint/room { Caption }
 import ../paint/scene { Display, Item, Scene, find_in_pile }
 import ../rules/life { ObjectId }
 import ../rules/visitors { Reading, explains }
+import ../rules/years { decade_name }
 import ../words/remarks { remark }
 
 // After this many seconds, everything in a scene has come to rest.
 const settling_time = 10.0
 
+// At the end, the wall shows her as she really was, one decade at a time.
+live is_revealed = game.progress.phase == :finished
+live true_theme = game.life.truth[game.open_box]
+live true_caption = "{decade_name(game.open_box)}: {@true_theme.label}"
+
+live caption = match game.reading {
+  some(_) if @is_revealed => Caption { lead: "As she really was", title: @true_caption }
+  some(reading) => Caption { lead: game.life.dancer.name, title: reading.story.title }
+  none => Caption { lead: game.life.dancer.name, title: "Who was she?" }
+}
+
 live display = match game.reading {
   some(reading) => Display {
     items: game.progress.shown.map(id => item(id, reading)),
-    figure: figures.of_story(reading.story),
+    figure: if @is_revealed {
+      figures.of_theme(@true_theme)
+    } else {
+      figures.of_story(reading.story)
+    },
     is_crowded: game.progress.phase == :opening,
   }
   none => Display { items: [], figure: none, is_crowded: false }
 }
 
 live description = match game.reading {
+  some(_) if @is_revealed => "Her shadow as she really was in the {@true_caption}"
   some(reading) => "A pile of objects, whose shadow on the wall is {reading.story.title}"
   none => "An empty glass case, and a bare wall"
 }
@@ -43,7 +61,7 @@ fn item(id: ObjectId, reading: Reading) -> Item {
   Item {
     id,
     kind: exhibit.kind,
-    is_explained: explains(reading.story, exhibit),
+    is_explained: @is_revealed or explains(reading.story, exhibit),
     name: game.life.name_of(id),
     remark: remark(exhibit, reading),
   }
@@ -71,7 +89,13 @@ fn animate(canvas: HTMLCanvasElement) {
 
     last_frame = now
     fit_to_screen(canvas)
-    paint_scene(pen, stencil, current, game.life.dancer.name)
+    paint_scene(
+      pen,
+      stencil,
+      current,
+      @caption,
+      "{game.life.dancer.born} – {game.life.dancer.died}",
+    )
   }
 }
 
