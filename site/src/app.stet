@@ -1,6 +1,7 @@
 import widgets/toasts
 import ./game
 import ./rules/curation { exhibition_count }
+import ./views/bequests { BequestDialog }
 import ./views/case { Case }
 import ./views/ending { Ending }
 import ./views/gallery { Gallery }
@@ -11,6 +12,7 @@ import ./views/storeroom { Storeroom }
 
 view Page() {
   var is_handbook_open = false
+  var is_starting_over = false
 
   dancer = game.life.dancer
 
@@ -20,6 +22,7 @@ view Page() {
       <p>"{dancer.name}, dancer, {dancer.born}–{dancer.died}"</p>
       <span class="round">"Exhibition {game.progress.number()} of {exhibition_count}"</span>
       <button on.click={@is_handbook_open = true}>"How visitors think"</button>
+      <button on.click={@is_starting_over = true}>"Another dancer"</button>
     </header>
     <main>
       <div class="gallery">
@@ -30,10 +33,11 @@ view Page() {
       match game.progress.phase {
         :arranging => <Storeroom/>
         :opening => <Opening/>
-        :finished => <Ending/>
+        :finished => <Ending on.replay={@is_starting_over = true}/>
       }
     </main>
     if @is_handbook_open { <Handbook on.close={@is_handbook_open = false}/> }
+    if @is_starting_over { <BequestDialog on.close={@is_starting_over = false}/> }
     <toasts.ToastList/>
   </div>
 }

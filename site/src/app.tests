@@ -1,5 +1,5 @@
 import test_tabs { css, open_tab }
-import ./playing { fill_case, pick, prodigy }
+import ./playing { exhibit, fill_case, note, pick, prodigy }
 
 with test_tabs
 
@@ -59,4 +59,42 @@ test "picking an object again puts it back in its box" {
   pick(tab, "Medal, 1919")
   expect tab.count(css(".case .vacant")) == 6
   expect tab.is_visible("Sixty objects, and room for six")
+}
+
+test "another dancer starts from nothing, but only once a good number is confirmed" {
+  tab = open_tab("/")
+  note(tab, "1910s", "Fame")
+  exhibit(tab, prodigy)
+  tab.click("Another dancer")
+  for mistake in ["", "0", "Giselle", "100000"] {
+    tab.type("Bequest number", mistake)
+    expect tab.is_disabled("Unpack her boxes")
+  }
+
+  tab.click("Cancel")
+  expect tab.is_visible("Exhibition 2 of 3")
+  tab.click("Another dancer")
+  tab.type("Bequest number", "2")
+  tab.click("Unpack her boxes")
+  expect tab.is_visible("Exhibition 1 of 3")
+  expect tab.is_visible("Nine curtain calls. Nobody noticed the blister but me.")
+  expect tab.count(css(".vacant")) == 6
+  expect tab.texts(css(".note")) == List.filled(8, "no note")
+}
+
+test "a second tab follows the first, and shares its three exhibitions" {
+  tab = open_tab("/")
+  other = open_tab("/")
+  fill_case(tab, prodigy)
+  other.click("Open the doors")
+  tab.click("Back to the storeroom")
+  expect other.is_visible("Exhibition 2 of 3")
+}
+
+test "a damaged save gives a fresh game" {
+  tab = open_tab("/")
+  tab.store(:local, "game", `{"curation":{"shown":[64],"exhibitions":[],"phase":"finished"}}`)
+  tab.reload()
+  pick(tab, "Medal, 1919")
+  expect tab.texts(css(".case li button")) == ["1919"]
 }

@@ -10,10 +10,13 @@ import ./rules/themes { Theme }
 import ./rules/visitors
 import ./rules/years { Decade, decade_count, decades }
 
+pub const last_bequest = 99_999
+
+pub type BequestNumber = Int where 1 <= it <= last_bequest, "Choose a number from 1 to 99999."
 type Guesses = List<Theme?> where it.size == decade_count
 
 data Saved {
-  bequest: Int = 1,
+  bequest: BequestNumber = 1,
   curation: Curation = Curation(),
   guesses: Guesses = List.filled(decade_count, none),
 }
@@ -60,3 +63,8 @@ pub fn open() { @saved.change(it => it.curation.open()) }
 pub fn close() { @saved.change(it => it.curation.close()) }
 
 pub fn guess(decade: Decade, theme: Theme?) { @saved.change(it => it.guesses[decade] = theme) }
+
+pub fn start(number: BequestNumber) {
+  @saved.set(Saved { bequest: number })
+  @open_box = 0
+}

@@ -12,7 +12,7 @@ table verdict(decades_right: Int) -> Str {
   else  => "A fine portrait of somebody else."
 }
 
-pub view Ending() {
+pub view Ending(on.replay) {
   var is_touring = not Window.matches_media("(prefers-reduced-motion: reduce)")
 
   live readings = game.progress.exhibitions.map(shown => game.life.reading_of(shown))
@@ -58,6 +58,7 @@ pub view Ending() {
         </li>
       }
     </ol>
+    <button class="primary" on.click={on.replay()}>"Take on another bequest"</button>
   </section>
 }
 

@@ -1,0 +1,27 @@
+// Starts another game. A bequest's number makes its life, so friends can play the same one.
+import widgets/dialog
+import ../game { BequestNumber }
+
+pub view BequestDialog(on.close) {
+  var number: BequestNumber? = 1 + Random.below(game.last_bequest)
+
+  fn start() {
+    game.start(@number else return)
+    on.close()
+  }
+
+  <dialog.Dialog aria-label="Another dancer" on.close={on.close()}>
+    <h2>"Another dancer"</h2>
+    <form on.submit={start()}>
+      <p>
+        "Each number makes a life of its own. {game.life.dancer.name} is number {game.bequest}, "
+        "if you'd like a friend to try her. Starting again clears your case, notes and exhibitions."
+      </p>
+      <label>"Bequest number" <input inputmode="numeric" value={edit @number}/></label>
+      <footer>
+        <button type="button" on.click={on.close()}>"Cancel"</button>
+        <button class="primary" disabled={@number is none}>"Unpack her boxes"</button>
+      </footer>
+    </form>
+  </dialog.Dialog>
+}
