@@ -17,13 +17,13 @@ html, body { background: var(--night); }
 h1, h2, h3 { font-weight: 400; letter-spacing: 0; }
 
 .museum { max-width: 1500px; margin: 0 auto; padding: 0 24px 24px; background: none; }
-.masthead { display: flex; flex-wrap: wrap; align-items: baseline; gap: 0 18px; padding: 12px 0; }
+.masthead { display: flex; flex-wrap: wrap; align-items: baseline; gap: 4px 18px; padding: 12px 0; }
 .masthead h1 { margin: 0; color: var(--lamplight); font-size: 1.6rem; }
 .masthead p { margin: 0; font-size: 1.1rem; font-style: italic; }
 .round { margin-right: auto; color: var(--muted-foreground); }
 
 main { display: grid; grid-template-columns: minmax(0, 9fr) minmax(0, 11fr); gap: 24px; align-items: start; }
-.gallery { display: grid; gap: 12px; }
+.gallery, .stage { display: grid; gap: 12px; }
 
 /* Each theme has one color, wherever it's named. */
 .theme-fame { --theme: #f2c75c; }
@@ -40,4 +40,24 @@ main { display: grid; grid-template-columns: minmax(0, 9fr) minmax(0, 11fr); gap
 @media (max-width: 900px) {
   .museum { padding: 0 12px 24px; }
   main { grid-template-columns: minmax(0, 1fr); gap: 16px; }
+
+  /* The case stays in view while the boxes scroll, so that each choice can be seen to land. */
+  .gallery { display: contents; }
+  html:has(.pinned) { scroll-padding-top: 46vw; }
+
+  .pinned {
+    position: sticky;
+    top: 0;
+    z-index: 1;
+    grid-template-columns: minmax(0, 11fr) minmax(0, 9fr);
+    align-items: center;
+    gap: 8px;
+    padding: 6px 0;
+    background: var(--night);
+    --case-columns: 3;
+    --place-height: 48px;
+  }
 }
+
+@media (max-height: 560px) { .pinned { position: static; } }
+@media (min-width: 901px) and (min-height: 740px) { .gallery { position: sticky; top: 12px; } }

@@ -21,13 +21,17 @@ view Page() {
       <h1>"A Life in Six Objects"</h1>
       <p>"{dancer.name}, dancer, {dancer.born}–{dancer.died}"</p>
       <span class="round">"Exhibition {game.progress.number()} of {exhibition_count}"</span>
-      <button on.click={@is_handbook_open = true}>"How visitors think"</button>
-      <button on.click={@is_starting_over = true}>"Another dancer"</button>
+      <div class="row">
+        <button on.click={@is_handbook_open = true}>"How visitors think"</button>
+        <button on.click={@is_starting_over = true}>"Another dancer"</button>
+      </div>
     </header>
     <main>
       <div class="gallery">
-        <Gallery/>
-        <Case/>
+        <div class="stage" class.pinned={game.progress.phase == :arranging}>
+          <Gallery/>
+          <Case/>
+        </div>
         <Placard/>
       </div>
       match game.progress.phase {

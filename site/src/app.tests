@@ -98,3 +98,13 @@ test "a damaged save gives a fresh game" {
   pick(tab, "Medal, 1919")
   expect tab.texts(css(".case li button")) == ["1919"]
 }
+
+test "on a phone, nothing spills sideways, and the case stays in view while picking" {
+  tab = open_tab("/")
+  tab.resize(360, 740)
+  fill_case(tab, prodigy)
+  expect not tab.overflows_horizontally(css("html"))
+  expect tab.bounding_box(css("#gallery")).y >= 0.0
+  tab.click("Open the doors")
+  expect not tab.overflows_horizontally(css("html"))
+}

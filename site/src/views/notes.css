@@ -2,4 +2,4 @@
 .note b { color: #ff7b6b; }
 .vouched, label { display: flex; align-items: center; gap: 10px; min-height: 38px; margin: 0; font-size: 1rem; }
 .vouched { display: block; line-height: 38px; }
-select { width: auto; }
+select { flex: none; width: auto; }

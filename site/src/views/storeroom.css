@@ -107,4 +107,5 @@ h2 small { font-size: 0.95rem; font-style: italic; }
 
 @media (max-width: 560px) {
   .storeroom :global([role="tablist"]) { grid-template-columns: repeat(4, minmax(0, 1fr)); }
+  .tag { min-height: 3.2rem; }
 }
