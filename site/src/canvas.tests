@@ -43,7 +43,7 @@ fn shadows(tab: BrowserTab) -> (Bool, Bool) {
   (is_dark(tab, 520, 119), is_dark(tab, 352, 416))
 }
 
-test "the shadow is the figure that visitors see, and goes when the case is emptied" {
+test "the shadow is the figure that visitors see, and fades when the case is emptied" {
   set_time_limit(120s)
   tab = open_gallery()
   tab.set_reduced_motion(each(false, true))

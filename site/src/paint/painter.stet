@@ -17,7 +17,7 @@ pub fn paint_scene(pen: Pen, stencil: Pen, scene: Scene, caption: room.Caption, 
   room.paint_room(pen)
   room.paint_caption(pen, caption)
   cut_stencil(stencil, scene)
-  cast_shadow(pen, stencil, scale, scene.blur)
+  cast_shadow(pen, stencil, scale, scene)
   room.paint_plinth(pen, plaque)
   for piece in scene.pieces {
     paint_object(pen, piece.item.kind, piece.place.x, piece.place.y, object_size, tilt: piece.tilt)
@@ -36,9 +36,9 @@ fn cut_stencil(pen: Pen, scene: Scene) {
   }
 
   pen.save()
-  pen.global_alpha = 0.7 * scene.presence
+  pen.global_alpha = 0.7
   pen.fill(Path2D(floor_shadow))
-  pen.global_alpha = scene.presence
+  pen.global_alpha = 1
   paint_figure(pen, scene)
   pen.restore()
 }
@@ -48,17 +48,18 @@ fn paint_figure(pen: Pen, scene: Scene) {
   breath = 0.004 * (scene.seconds * 1.5).sin()
   pen.transform(1, 0, sway, 1.0 + breath, footing.x, footing.y)
   paint_body(pen, scene.pose)
-  pen.global_alpha = scene.presence * max(scene.costume, 0.0)
+  pen.global_alpha = max(scene.costume, 0.0)
   paint_shapes(pen, scene.figure.props)
   if scene.figure.pupil is some(pupil) { paint_body(pen, pupil) }
 }
 
 // Not every browser's canvas has a blur filter. So the stencil is drawn off the left edge, and only
 // its drop shadow lands on the wall.
-fn cast_shadow(pen: Pen, stencil: Pen, scale: F64, blur: F64) {
+fn cast_shadow(pen: Pen, stencil: Pen, scale: F64, scene: Scene) {
   pen.save()
+  pen.global_alpha = scene.presence
   pen.shadow_color = "#231217e8"
-  pen.shadow_blur = blur * scale
+  pen.shadow_blur = scene.blur * scale
   pen.shadow_offset_x = width * scale
   pen.draw_image(stencil.canvas, -width, 0)
   pen.restore()

@@ -1,5 +1,6 @@
 // Where everything in the gallery is, as it eases toward what the game says should be there.
 import ../rules/kinds { Kind }
+import ../rules/stories { Story }
 import ./body { Pose }
 import ./figures { Figure }
 import ./point { Point, at, mix }
@@ -7,6 +8,8 @@ import ./point { Point, at, mix }
 pub const width = 720.0
 pub const height = 540.0
 pub const object_size = 82.0
+const ghost_presence = 0.22
+const seconds_per_ghost = 3.0
 
 // The pile has three objects, then two, then one. Each has its middle and its tilt.
 const pile: List<(Point, F64)> = [
@@ -57,7 +60,8 @@ pub fn Scene.advance(edit self, display: Display, seconds: F64) {
 }
 
 fn Scene.move_figure(edit self, wanted: Figure?, seconds: F64) {
-  if wanted is some(figure) and figure != @figure {
+  figure = wanted else ghost(@seconds)
+  if figure != @figure {
     @figure = figure
 
     // This starts below nothing, so that she's nearly in her pose before its props appear.
@@ -66,7 +70,13 @@ fn Scene.move_figure(edit self, wanted: Figure?, seconds: F64) {
 
   @pose = @pose.toward(@figure.pose, ease(5, seconds))
   @costume = mix(@costume, 1, ease(4, seconds))
-  @presence = mix(@presence, if wanted is none { 0.0 } else { 1.0 }, ease(4, seconds))
+  @presence = mix(@presence, if wanted is none { ghost_presence } else { 1.0 }, ease(4, seconds))
+}
+
+// While the case is empty, everyone she might have been passes faintly over the wall.
+fn ghost(seconds: F64) -> Figure {
+  turn = (seconds / seconds_per_ghost).floor().to_int() else panic("the clock has overflowed")
+  figures.of_story(Story.all[turn % Story.all.size])
 }
 
 fn Scene.move_pieces(edit self, items: [Item], seconds: F64) {
