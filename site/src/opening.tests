@@ -1,5 +1,5 @@
 import test_tabs { css, open_tab }
-import ./playing { fill_case, pick, prodigy }
+import ./playing { exhibit, fill_case, pick, prodigy, teacher }
 
 with test_tabs
 
@@ -45,4 +45,14 @@ test "a double click or a reload doesn't cost an exhibition, and the case is loc
   expect tab.is_disabled("Take out Medal, 1919")
   tab.click("Back to the storeroom")
   expect tab.is_visible("Exhibition 2 of 3")
+  expect tab.is_focused(css("[role=tab][aria-selected=true]"))
+}
+
+test "a guest who knew only the start of a decade disputes only those years" {
+  tab = open_tab("/")
+  exhibit(tab, prodigy)
+  fill_case(tab, teacher)
+  tab.click("Open the doors")
+  expect tab.texts(css(".guest:first-child .objection")) == ["1920–1923: Fame, not Pain"]
+  expect tab.has_text(css(".guest:first-child q"), "Pain, in 1923? I saw less of her by then")
 }

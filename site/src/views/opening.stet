@@ -21,10 +21,16 @@ pub view Opening() {
       for id in returning..game.progress.guest_count() { <Guest id={id} is_new={true}/> }
       for id in 0..returning { <Guest id={id} is_new={false}/> }
     </ul>
-    <button class="primary" on.click={game.close()}>
+    <button class="primary" on.click={leave()}>
       if held < exhibition_count { "Back to the storeroom" } else { "See who she was" }
     </button>
   </section>
+}
+
+// This button is about to go, so the focus moves to the open box, if there's arranging left to do.
+fn leave() {
+  game.close()
+  if game.progress.phase == :arranging { Window.focus_match("[role=tab][aria-selected=true]", 0) }
 }
 
 view Guest(id: AcquaintanceId, is_new: Bool) {

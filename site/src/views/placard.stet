@@ -14,7 +14,7 @@ pub view Placard() {
         "of her life was really about, and pick six things for the case. "
         <strong>"Visitors never see the tags."</strong>
         " They see objects and dates, and fill the gaps with a story they already know. "
-        "You have three exhibitions to do her justice."
+        "You have three exhibitions to do her justice, and the last one stays for good."
       </p>
     }
   </section>

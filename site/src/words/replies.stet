@@ -8,7 +8,7 @@ pub fn protest(person: Acquaintance, objection: Objection) -> Text {
   if decade_of(objection.years.from) == person.knew_best {
     "{scoff(objection.believed)} {person.testimony}"
   } else {
-    "{scoff(objection.believed)} I saw less of her by then, but {recollection(objection.truth)}."
+    "{objection.believed.label}, in {objection.years.to}? I saw less of her by then, but {recollection(objection.truth)}."
   }
 }
 
@@ -37,7 +37,7 @@ table recollection(truth: Theme) -> Str {
   :love     => "anyone could tell that she was in love"
   :exile    => "I know that they threw her out of the country"
   :want     => "she hadn't the price of a stamp"
-  :hurt     => "it was always in a hospital"
+  :hurt     => "when I did, it was in a hospital"
   :solitude => "so did everyone, for she had shut her door"
   :teaching => "she talked of nothing except her pupils"
   :defiance => "she was at war with the authorities"
