@@ -8,7 +8,7 @@ import ./point { Point, at, mix }
 pub const width = 720.0
 pub const height = 540.0
 pub const object_size = 82.0
-const ghost_presence = 0.22
+const ghost_presence = 0.35
 const seconds_per_ghost = 3.0
 
 // The pile has three objects, then two, then one. Each has its middle and its tilt.

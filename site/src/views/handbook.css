@@ -7,12 +7,17 @@ footer { display: flex; align-items: center; justify-content: space-between; mar
 .beat { display: inline-block; min-width: 76px; padding: 1px 6px; border-radius: 4px; color: var(--theme); }
 .beat.agrees { background: var(--theme); color: var(--night); }
 
-@media (min-width: 641px) {
+@media (width > 48rem) {
   .handbook :global(:is(td, th)) { padding-inline: 5px; }
 }
 
+@media (48rem < width < 70rem) {
+  .handbook :global(:is(td, th)) { padding-inline: 2px; font-size: 0.82rem; white-space: normal; }
+  .beat { min-width: 0; padding-inline: 3px; }
+}
+
 /* On a phone, the table turns its rows into cards. This puts four decades on each line of one. */
-@media (max-width: 640px) {
+@media (width <= 48rem) {
   .handbook :global(tbody tr) { display: grid; grid-template-columns: repeat(4, minmax(0, 1fr)); gap: 4px; padding-inline: 3px 0; }
   .handbook :global(tbody tr::before), .handbook :global(tbody tr::after) { display: none; }
   .handbook :global(tbody tr > *) { display: block; padding: 0; }

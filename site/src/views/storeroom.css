@@ -1,3 +1,5 @@
+.storeroom { container-type: inline-size; }
+
 .storeroom :global([role="tablist"]) {
   display: grid;
   grid-template-columns: repeat(8, minmax(0, 1fr));
@@ -49,13 +51,13 @@
   border-radius: 4px;
   background: var(--theme);
   color: var(--night);
-  font-size: 0.95rem;
+  font-size: min(0.95rem, 2.3cqw);
   line-height: 1.1;
   text-align: center;
   transition: background 0.3s;
 }
 
-.belief small { display: block; color: inherit; font-size: 0.75rem; }
+.belief small { display: block; color: inherit; font-size: 0.8em; }
 .belief.guessed { border-style: dashed; background: none; color: var(--theme, #968573); font-style: italic; }
 
 header { display: flex; flex-wrap: wrap; align-items: center; justify-content: space-between; gap: 6px 16px; }
@@ -105,7 +107,8 @@ h2 small { font-size: 0.95rem; font-style: italic; }
   font: italic 0.97rem/1.22 var(--font-heading);
 }
 
-@media (max-width: 560px) {
+@container (max-width: 560px) {
   .storeroom :global([role="tablist"]) { grid-template-columns: repeat(4, minmax(0, 1fr)); }
+  .belief { font-size: 0.95rem; }
   .tag { min-height: 3.2rem; }
 }
