@@ -28,14 +28,15 @@ pub fn count_explained(story: Story, exhibits: [Exhibit]) -> Int {
 }
 
 pub fn choose_story(exhibits: [Exhibit]) -> Story {
-  // No story explains more of the exhibits, and none that explains as many is simpler.
+  // No story explains more of the exhibits, and none that explains as many is simpler or listed
+  // first.
   claim every other: Story {
     count_explained(other, exhibits) <= count_explained(result, exhibits)
   }
 
   claim every other: Story {
     if count_explained(other, exhibits) == count_explained(result, exhibits) {
-      result.turns() <= other.turns()
+      result.turns() <= other.turns() and Int(result) <= Int(other)
     }
   }
 
