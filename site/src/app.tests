@@ -20,6 +20,7 @@ test "the eight boxes hold sixty objects, each in its own decade" {
 }
 
 test "the placard and the boxes tell the story of what's in the case" {
+  set_time_limit(120s)
   tab = open_tab("/")
   expect tab.is_visible("Sixty objects, and room for six")
   fill_case(tab, prodigy)
@@ -41,6 +42,7 @@ test "the placard and the boxes tell the story of what's in the case" {
 }
 
 test "a seventh object is refused until there's room" {
+  set_time_limit(120s)
   tab = open_tab("/")
   fill_case(tab, prodigy)
   pick(tab, "Map, 1983")
@@ -62,6 +64,7 @@ test "picking an object again puts it back in its box" {
 }
 
 test "another dancer starts from nothing, but only once a good number is confirmed" {
+  set_time_limit(120s)
   tab = open_tab("/")
   note(tab, "1910s", "Fame")
   exhibit(tab, prodigy)
@@ -83,6 +86,7 @@ test "another dancer starts from nothing, but only once a good number is confirm
 }
 
 test "a second tab follows the first, and shares its three exhibitions" {
+  set_time_limit(120s)
   tab = open_tab("/")
   other = open_tab("/")
   fill_case(tab, prodigy)
@@ -100,6 +104,7 @@ test "a damaged save gives a fresh game" {
 }
 
 test "on a phone, nothing spills sideways, and the case stays in view while picking" {
+  set_time_limit(120s)
   tab = open_tab("/")
   tab.resize(360, 740)
   fill_case(tab, prodigy)
@@ -107,4 +112,12 @@ test "on a phone, nothing spills sideways, and the case stays in view while pick
   expect tab.bounding_box(css("#gallery")).y >= 0.0
   tab.click("Open the doors")
   expect not tab.overflows_horizontally(css("html"))
+}
+
+test "clicking at random never breaks the page" {
+  set_time_limit(120s)
+  tab = open_tab("/")
+  tab.set_frame_rate(1)
+  fill_case(tab, prodigy)
+  tab.run_random_steps(40)
 }

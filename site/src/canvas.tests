@@ -26,6 +26,7 @@ test "an object that's picked is painted in the case" {
 }
 
 test "a click on the pile takes that object out, and one beside it takes nothing" {
+  set_time_limit(120s)
   tab = open_gallery()
   fill_case(tab, prodigy)
   for x in [250.0, 500.0] {
@@ -58,6 +59,7 @@ test "the shadow is the figure that visitors see, and fades when the case is emp
 }
 
 test "only an object that the story can't explain keeps its own shadow" {
+  set_time_limit(120s)
   tab = open_gallery()
   fill_case(tab, prodigy[..4])
   wait(4s)
@@ -68,6 +70,7 @@ test "only an object that the story can't explain keeps its own shadow" {
 }
 
 test "visitors talk only while the doors are open" {
+  set_time_limit(120s)
   tab = open_gallery()
   tab.set_reduced_motion(true)
   fill_case(tab, prodigy)

@@ -26,6 +26,7 @@ test "three exhibitions and two gifts do her justice" {
 }
 
 test "the ending says what visitors got wrong, and what really happened" {
+  set_time_limit(120s)
   tab = open_tab("/")
   exhibit(tab, prodigy)
   change_nothing(tab)

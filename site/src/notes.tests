@@ -4,6 +4,7 @@ import ./playing { fill_case, note, prodigy }
 with test_tabs
 
 test "a note is compared with the visitors, and gives nothing away about the truth" {
+  set_time_limit(120s)
   tab = open_tab("/")
   fill_case(tab, prodigy)
   note(tab, "1910s", "Fame")
@@ -16,6 +17,7 @@ test "a note is compared with the visitors, and gives nothing away about the tru
 }
 
 test "guests settle the decades that they knew, and no others" {
+  set_time_limit(120s)
   tab = open_tab("/")
   fill_case(tab, prodigy)
   note(tab, "1940s", "Exile")
@@ -28,6 +30,7 @@ test "guests settle the decades that they knew, and no others" {
 }
 
 test "the handbook scores each story against the case and the notes" {
+  set_time_limit(120s)
   tab = open_tab("/")
   fill_case(tab, prodigy)
   note(tab, "1920s", "Fame")

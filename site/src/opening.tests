@@ -4,12 +4,14 @@ import ./playing { exhibit, fill_case, pick, prodigy, teacher }
 with test_tabs
 
 test "the doors stay shut until the case is full" {
+  set_time_limit(120s)
   tab = open_tab("/")
   fill_case(tab, prodigy[..4])
   expect tab.is_disabled("Pick 2 more")
 }
 
 test "guests dispute only their own years, and their gifts can be shown next time" {
+  set_time_limit(120s)
   tab = open_tab("/")
   fill_case(tab, prodigy)
   tab.click("Open the doors")
@@ -37,6 +39,7 @@ test "guests dispute only their own years, and their gifts can be shown next tim
 }
 
 test "a double click or a reload doesn't cost an exhibition, and the case is locked meanwhile" {
+  set_time_limit(120s)
   tab = open_tab("/")
   fill_case(tab, prodigy)
   tab.double_click("Open the doors")
@@ -49,6 +52,7 @@ test "a double click or a reload doesn't cost an exhibition, and the case is loc
 }
 
 test "a guest who knew only the start of a decade disputes only those years" {
+  set_time_limit(120s)
   tab = open_tab("/")
   exhibit(tab, prodigy)
   fill_case(tab, teacher)

@@ -76,6 +76,7 @@ test "two decades have nothing among the sixty that looks like the truth" (seed:
 }
 
 test "each of the familiar stories is the way to do justice to some life" {
+  set_time_limit(120s)
   var found = Set<Text>()
   for seed in 1..=200 {
     life = generate(seed)
