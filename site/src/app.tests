@@ -121,3 +121,11 @@ test "clicking at random never breaks the page" {
   fill_case(tab, prodigy)
   tab.run_random_steps(40)
 }
+
+test "an object's card says how visitors can read it, and its tag says what it was" {
+  tab = open_tab("/")
+  expect tab.texts(css(".object b"))[0] == "Scissors, 1910"
+  expect tab.texts(css(".facts > span"))[..2] == ["Suggests Defiance", "or at a stretch Poverty"]
+  expect tab.texts(css(".tag"))[0]
+    == "The nuns said dancing or my plaits. I handed them the plaits."
+}

@@ -81,3 +81,21 @@ test "visitors talk only while the doors are open" {
   wait(1s)
   expect is_dark(tab, 40, 120)
 }
+
+test "at the end, the shadow is who she really was in the chosen decade" {
+  set_time_limit(120s)
+  tab = open_gallery()
+  fill_case(tab, prodigy)
+  for _ in 0..3 {
+    tab.click("Open the doors")
+    tab.click(css(".opening > button"))
+  }
+
+  // The first point is on the rebel's flag, and the second is on the head of the pauper's mop.
+  tab.click(css(".chapters li:first-child button"))
+  wait(4s)
+  expect is_dark(tab, 530, 60) and not is_dark(tab, 600, 425)
+  tab.click(css(".when b", text: "Poverty"))
+  wait(4s)
+  expect not is_dark(tab, 530, 60) and is_dark(tab, 600, 425)
+}
