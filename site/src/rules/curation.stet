@@ -1,6 +1,9 @@
 // The player's progress: what's in the case, and the exhibitions that have opened.
 import json { Json }
-import ./life { Life, ObjectId, acquaintance_count, case_size, inherited_count, object_count }
+import ./life {
+  AcquaintanceId, Life, ObjectId, acquaintance_count, case_size, inherited_count, keepsake_of,
+  object_count,
+}
 import ./years { Decade, decade_of }
 
 pub const exhibition_count = 3
@@ -39,18 +42,38 @@ pub fn guests_by(exhibition: Int) -> Int {
   }
 }
 
-pub fn Curation.new() -> Curation { Curation { shown: [], exhibitions: [], phase: :arranging } }
+pub fn Curation.new() -> Curation {
+  claim result.shown.is_empty() and result.exhibitions.is_empty() and result.phase == :arranging
+
+  Curation { shown: [], exhibitions: [], phase: :arranging }
+}
 
 // Returns which exhibition is being arranged or shown, counting from 1.
 pub fn Curation.number(self) -> Int {
   claim 1 <= result <= 3
+  claim @exhibitions.size == if @phase == :arranging { result - 1 } else { result }
 
   if @phase == :arranging { @exhibitions.size + 1 } else { @exhibitions.size }
 }
 
-pub fn Curation.guest_count(self) -> Int { guests_by(@exhibitions.size) }
+pub fn Curation.guest_count(self) -> Int {
+  claim result == [0, 3, 5, 5][@exhibitions.size]
 
-pub fn Curation.owns(self, id: ObjectId) -> Bool { id < inherited_count + @guest_count() }
+  guests_by(@exhibitions.size)
+}
+
+pub fn Curation.owns(self, id: ObjectId) -> Bool {
+  // The museum has the sixty from the start, and each keepsake from when its giver comes.
+  claim if id < 60 { result }
+  claim every giver: AcquaintanceId {
+    if id == keepsake_of(giver) { result == (giver < @guest_count()) }
+  }
+
+  // Nothing arrives too late for the last case.
+  claim if @number() == 3 { result }
+
+  id < inherited_count + @guest_count()
+}
 
 pub fn Curation.is_full(self) -> Bool { @shown.size == case_size }
 
@@ -70,7 +93,8 @@ pub fn Curation.put_in(edit self, id: ObjectId) -> Bool {
 }
 
 pub fn Curation.take_out(edit self, id: ObjectId) {
-  claim if @phase == :arranging {
+  claim identical(self, Curation { ..old self, shown: @shown })
+  claim if old @phase == :arranging {
     @shown == (old @shown).filter(other => other != id)
   } else {
     identical(self, old self)
@@ -101,8 +125,19 @@ pub fn Curation.close(edit self) {
 
 // Returns the museum's objects from one decade, oldest first.
 pub fn Curation.box(self, lived: Life, decade: Decade) -> List<ObjectId> {
+  claim every id: ObjectId {
+    result.has(id) == (@owns(id) and decade_of(lived.year_of(id)) == decade)
+  }
+
+  claim every i in 1..result.size { lived.year_of(result[i - 1]) <= lived.year_of(result[i]) }
+
   var found = List<ObjectId>()
   for id in 0..object_count {
+    invariant every other: ObjectId {
+      found.has(other)
+        == (other < id and @owns(other) and decade_of(lived.year_of(other)) == decade)
+    }
+
     if @owns(id) and decade_of(lived.year_of(id)) == decade { found.push(id) }
   }
 

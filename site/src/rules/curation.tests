@@ -23,6 +23,17 @@ test "three keepsakes come with the first exhibition, and two with the second" {
   expect curation.owns(64)
 }
 
+test "taking out a keepsake costs no exhibition" {
+  var curation = filled()
+  curation.open()
+  curation.close()
+  curation.take_out(0)
+  expect curation.put_in(60)
+  curation.take_out(60)
+  expect curation.shown == [1, 2, 3, 4, 5]
+  expect curation.exhibitions == [[0, 1, 2, 3, 4, 5]] and curation.number() == 2
+}
+
 test "there are three exhibitions, however often the doors are tried" {
   var curation = filled()
   for _ in 0..5 {

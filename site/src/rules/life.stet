@@ -43,7 +43,12 @@ pub data Life {
 
 pub fn keepsake_of(giver: AcquaintanceId) -> ObjectId { inherited_count + giver }
 
-pub fn giver_of(id: ObjectId) -> AcquaintanceId? { AcquaintanceId.of(id - inherited_count) }
+pub fn giver_of(id: ObjectId) -> AcquaintanceId? {
+  claim (result is none) == (id < 60)
+  claim if result is some(giver) { keepsake_of(giver) == id }
+
+  AcquaintanceId.of(id - inherited_count)
+}
 
 pub fn Life.year_of(self, id: ObjectId) -> Year { @events[@objects[id].event].year }
 
