@@ -1,5 +1,5 @@
 import test_tabs { BrowserTab, css, open_tab, wait }
-import ./playing { exhibit, just, prodigy, teacher }
+import ./playing { exhibit, just, prodigy, resume, teacher }
 
 with test_tabs
 
@@ -38,6 +38,32 @@ test "the ending says what visitors got wrong, and what really happened" {
   expect tab.texts(css(".missed"))
     == ["✗ Taken for fame", "✗ Taken for pain", "✗ Taken for solitude"]
   expect tab.texts(css(".events"))[7].starts_with("She had the telephone taken out.")
+}
+
+// A case for each score, from 0 up. Each comment has the decades that it gets right.
+const verdicts: List<(List<Int>, Text)> = [
+  ([48, 30, 35, 11, 5, 18], "A fine portrait of somebody else."),
+  ([28, 55, 31, 5, 13, 0], "A fine portrait of somebody else."),  // 80s
+  ([9, 33, 51, 46, 13, 8], "A fine portrait of somebody else."),  // 70s and 80s
+  ([48, 23, 30, 9, 1, 41], "A distant relation."),                // 20s, 30s and 80s
+  ([53, 40, 42, 31, 49, 0], "A distant relation."),               // 20s, 30s, 60s and 80s
+  ([59, 35, 22, 17, 34, 5], "Her friends would know her."),       // All but the 10s, 40s and 70s
+  ([48, 35, 47, 22, 36, 46], "Her friends would know her."),      // All but the 10s and 40s
+  ([53, 64, 60, 17, 34, 46], "Very nearly her."),                 // All but the 10s
+  ([20, 64, 60, 17, 34, 46], "You did her justice."),
+]
+
+test "every score from nothing to eight is reported as it is, with its verdict" {
+  set_time_limit(120s)
+  tab = open_tab("/")
+  for score, (ids, verdict) in verdicts {
+    resume(tab, ids, 3, "finished")
+    expect tab.texts(css("#verdict")) == [verdict]
+    expect tab.texts(css(".score"))
+      == ["The last case stays for good. It gets {score} of her 8 decades right."]
+    expect tab.texts(css(".attempts b")) == List.filled(3, "{score} of 8")
+    expect tab.count(css(".missed")) == 8 - score
+  }
 }
 
 test "her shadow dances through her real life until a decade is chosen" {

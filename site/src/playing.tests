@@ -1,5 +1,6 @@
 // Steps for page tests, which all play the first bequest. That life's decades were really about
 // defiance, fame, pain, teaching, defiance, poverty, love and solitude.
+import json
 import test_tabs { BrowserTab, css }
 
 // The Prodigy explains all of these but the flag. It's wrong about the 1910s, 1940s and 1970s.
@@ -60,4 +61,12 @@ pub fn exhibit(tab: BrowserTab, names: [Text]) {
   fill_case(tab, names)
   tab.click("Open the doors")
   tab.click(css(".opening > button"))
+}
+
+// Loads a saved game in which the objects with these ids have been exhibited this many times.
+pub fn resume(tab: BrowserTab, ids: List<Int>, times: Size, phase: Str) {
+  (shown, exhibitions) = (json.encode(ids), json.encode(List.filled(times, ids)))
+  curation = "\"shown\":{shown},\"exhibitions\":{exhibitions},\"phase\":\"{phase}\""
+  tab.store(:local, "game", `{"curation":{` + curation + `}}`)
+  tab.reload()
 }

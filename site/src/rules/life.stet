@@ -74,6 +74,8 @@ pub proof fn only_the_case_counts(a: Life, in_a: [ObjectId], b: Life, in_b: [Obj
 
 // Returns how many decades the visitors have right.
 pub fn Life.justice(self, reading: Reading) -> Int {
+  // Each decade that's right earns one point, and nothing else does.
+  claim result == range_list(0, 8).count(it => reading.beliefs[it].theme == @truth[it])
   claim (result == decade_count)
     == (every decade: Decade { reading.beliefs[decade].theme == @truth[decade] })
 
