@@ -30,14 +30,14 @@ a new life from a number, which a friend can play too. The game is saved in the 
 
 **Visitors go only by the displayed objects and their dates.** It's proved that two cases with the
 same kinds and years, in the same order, are read alike, whatever the lives and tags behind them.
-That the order makes no difference either is only tested.
+It's proved that the order makes no difference either.
 
 **They choose the story that explains the most.** It's proved that no story explains more objects,
 and that none that explains as many is simpler or comes earlier in the list. It's also proved that
 they follow that story in every decade, unless the decade has objects and the story explains none of
-them, and that they then take one of those at face value. That it's the earliest is only tested. So
-are the definitions: a story *explains* an object that suggests its theme for that decade, and is
-*simpler* if it changes theme less often.
+them, and that they then take the earliest at face value, with ties settled as below. A story
+*explains* an object that suggests its theme for that decade, which is proved. It's *simpler* if it
+changes theme less often, and that count is tested for each of the eight.
 
 **Every object belongs to one real event.** The types give each object exactly one of the life's 24
 events, from which it takes its date, and give a life sixty objects and five keepsakes. That's
@@ -63,6 +63,8 @@ notes, the objections, the scores and some of the canvas's pixels. The drawings 
 ## Decisions where the brief is silent
 
 - Visitors make one claim for each decade, so six objects always leave at least two gaps.
+- If a decade's earliest objects share a year, its exception is whichever of their face values comes
+  first of Fame, Love, Exile, Poverty, Pain, Solitude, Teaching and Defiance.
 - The doors open only for a full case.
 - Three acquaintances come to the first exhibition, and two more to the second. All come back. Each
   gives one keepsake, whether or not they object.

@@ -46,3 +46,18 @@ test "the handbook scores each story against the case and the notes" {
   tab.press("escape")
   expect tab.count(css("dialog")) == 0
 }
+
+test "objects from the same year are ranked as the handbook says" {
+  set_time_limit(120s)
+  tab = open_tab("/")
+  fill_case(tab, [
+    "Scissors, 1910", "Cane, 1910", "Stained shoes, 1922", "X-ray, 1933", "Pill bottle, 1941",
+    "Empty purse, 1960",
+  ])
+  expect tab.texts(css(".belief"))[0] == "They see Teaching"
+  tab.click("How visitors think")
+  expect tab.has_text(
+    css(".handbook ol"),
+    "Fame, Love, Exile, Poverty, Pain, Solitude, Teaching, Defiance.",
+  )
+}

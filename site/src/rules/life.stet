@@ -59,6 +59,9 @@ pub fn Life.exhibit(self, id: ObjectId) -> Exhibit {
 }
 
 pub fn Life.reading_of(self, shown: [ObjectId]) -> Reading {
+  // Visitors see every object in the case, as its own kind and with its own event's date.
+  claim result == visitors.infer(shown.map(id => Exhibit { kind: @objects[id].kind, year: @events[@objects[id].event].year }))
+
   visitors.infer(shown.map(id => @exhibit(id)))
 }
 
@@ -70,6 +73,16 @@ pub proof fn only_the_case_counts(a: Life, in_a: [ObjectId], b: Life, in_b: [Obj
   }
 
   claim a.reading_of(in_a) == b.reading_of(in_b)
+}
+
+// Nor does it matter in what order the player put the objects in.
+pub proof fn any_order_is_read_alike(lived: Life, a: [ObjectId], b: [ObjectId]) {
+  require is_permutation(a, b)
+
+  claim lived.reading_of(a) == lived.reading_of(b)
+
+  permutation_map(a, b, id => lived.exhibit(id))
+  visitors.order_makes_no_difference(a.map(id => lived.exhibit(id)), b.map(id => lived.exhibit(id)))
 }
 
 // Returns how many decades the visitors have right.

@@ -19,11 +19,19 @@ pub data Belief { theme: Theme, basis: Basis }
 pub data Reading { story: Story, beliefs: List<Belief> } where beliefs.size == decade_count
 
 pub fn explains(story: Story, exhibit: Exhibit) -> Bool {
+  claim every decade: Decade {
+    if exhibit.year / 10 == 191 + decade {
+      result == [exhibit.kind.face, exhibit.kind.stretch].has(story.arc[decade])
+    }
+  }
+
   theme = story.theme_in(decade_of(exhibit.year))
   exhibit.kind.face == theme or exhibit.kind.stretch == theme
 }
 
 pub fn count_explained(story: Story, exhibits: [Exhibit]) -> Int {
+  claim result == exhibits.filter(exhibit => explains(story, exhibit)).size
+
   exhibits.count(exhibit => explains(story, exhibit))
 }
 
@@ -57,7 +65,18 @@ pub fn infer(exhibits: [Exhibit]) -> Reading {
   }
 }
 
-// Visitors leave their story only for an exhibit from that decade, which they take at face value.
+// However the same exhibits are arranged, visitors go home with the same life.
+pub proof fn order_makes_no_difference(a: [Exhibit], b: [Exhibit]) {
+  require is_permutation(a, b)
+
+  claim infer(a) == infer(b)
+
+  permutation_has_same_items(a, b)
+  prove infer(a).story == infer(b).story
+  prove every decade: Decade { infer(a).beliefs[decade] == infer(b).beliefs[decade] }
+}
+
+// Visitors leave their story only for a decade's first exhibit, which they take at face value.
 spec fn is_grounded(belief: Belief, decade: Decade, story: Story, exhibits: [Exhibit]) -> Bool {
   is_shown = any exhibit in exhibits { decade_of(exhibit.year) == decade }
   fits = any exhibit in exhibits {
@@ -68,9 +87,18 @@ spec fn is_grounded(belief: Belief, decade: Decade, story: Story, exhibits: [Exh
     :gap => not is_shown and belief.theme == story.theme_in(decade)
     :evidence => fits and belief.theme == story.theme_in(decade)
     :exception => not fits and any exhibit in exhibits {
-      decade_of(exhibit.year) == decade and exhibit.kind.face == belief.theme
+      decade_of(exhibit.year) == decade
+        and exhibit.kind.face == belief.theme
+        and every other in exhibits {
+          decade_of(other.year) != decade or not outranks(other, exhibit)
+        }
     }
   }
+}
+
+// The earlier exhibit comes first. Within a year, it's the one whose face value is listed first.
+spec fn outranks(a: Exhibit, b: Exhibit) -> Bool {
+  a.year < b.year or (a.year == b.year and Int(a.kind.face) < Int(b.kind.face))
 }
 
 fn believe(story: Story, decade: Decade, exhibits: [Exhibit]) -> Belief {
@@ -80,7 +108,8 @@ fn believe(story: Story, decade: Decade, exhibits: [Exhibit]) -> Belief {
   dated = exhibits.filter(exhibit => decade_of(exhibit.year) == decade)
   if dated.any(exhibit => explains(story, exhibit)) { return Belief { theme, basis: :evidence } }
 
-  // The kind settles a tie, so that it never matters which exhibit went into the case first.
+  // The kind settles a tie, so that it never matters which exhibit went into the case first. Kinds
+  // are listed in the order of their face values.
   earliest = dated.min_by(exhibit => (exhibit.year, Int(exhibit.kind)))
     else return Belief { theme, basis: :gap }
   Belief { theme: earliest.kind.face, basis: :exception }

@@ -29,6 +29,14 @@ test "of the objects that a story can't explain, a decade's earliest is taken at
   expect reading.beliefs[6] == Belief { theme: :defiance, basis: :exception }
 }
 
+test "of two such objects from one year, the one whose theme is listed first is believed" {
+  tied = case([(:scissors, 1910), (:cane, 1910)])
+  rest = case([(:slippers, 1922), (:xray, 1933), (:pills, 1941), (:purse, 1960)])
+  reading = infer(each(tied, tied.reversed()) + rest)
+  expect reading.story == :prodigy
+  expect reading.beliefs[0] == Belief { theme: :teaching, basis: :exception }
+}
+
 test "an awkward object is overlooked if another from its decade fits the story" {
   reading = infer(case([(:medal, 1915), (:bell, 1920), (:poster, 1922), (:crutch, 1931)]))
   expect reading.beliefs[1] == Belief { theme: :fame, basis: :evidence }

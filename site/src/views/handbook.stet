@@ -4,6 +4,7 @@ import extra/data_table
 import widgets/dialog
 import ../game
 import ../rules/stories { Story }
+import ../rules/themes { Theme }
 import ../rules/visitors { count_explained }
 import ../rules/years { Decade, decade_name, decades }
 
@@ -32,7 +33,8 @@ pub view Handbook(on.close) {
       <li>
         "If the story explains nothing that you show from a decade, they make an "
         <b>"exception"</b>
-        ", and take its earliest object at face value."
+        ", and take its earliest object at face value. If several share that year, they take the first that applies of "
+        "{Theme.all.map(theme => theme.label).join(", ")}."
       </li>
     </ol>
     <p>
