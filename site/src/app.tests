@@ -95,6 +95,31 @@ test "a second tab follows the first, and shares its three exhibitions" {
   expect other.is_visible("Exhibition 2 of 3")
 }
 
+// The other recorded lives are generated natively, and this one by the browser.
+test "a game that was saved by the first version has the same dancer, case, notes and guests" {
+  set_time_limit(120s)
+  tab = open_tab("/")
+  tab.store(
+    :local,
+    "game",
+    `{"bequest":99999,"guesses":["fame",null,null,null,null,null,null,null],"curation":`
+      + `{"shown":[0,1,2,3,4,60],"exhibitions":[[0,1,2,3,4,5]],"phase":"arranging"}}`,
+  )
+  tab.reload()
+  expect tab.is_visible("Raisa Belskaya, dancer, 1902–1990") and tab.is_visible("Exhibition 2 of 3")
+  expect tab.texts(css(".case li")) == ["1915", "1973", "1987", "1952", "1925", "1987"]
+  expect tab.is_visible("Take out Teacup, 1987")
+  expect tab.texts(css(".note"))[0] == "✗ Fame?"
+  tab.click("Open the doors")
+  expect tab.texts(css(".guest h3")) == [
+    "Pim, her little brother knew her 1911–1919",
+    "Mr Adeyemi, her grocer knew her 1961–1969",
+    "Wren, the child downstairs knew her 1981–1989",
+    "Emil, her first pupil knew her 1941–1949",
+    "Colette, Augustine's niece knew her 1971–1978",
+  ]
+}
+
 test "a damaged save gives a fresh game" {
   tab = open_tab("/")
   tab.store(:local, "game", `{"curation":{"shown":[64],"exhibitions":[],"phase":"finished"}}`)
