@@ -18,5 +18,7 @@ pub fn voucher(lived: Life, progress: Curation, decade: Decade) -> Acquaintance?
 }
 
 fn knew_her_in(person: Acquaintance, decade: Decade) -> Bool {
+  claim result == (person.knew.from / 10 <= 191 + decade <= person.knew.to / 10)
+
   person.knew.overlap(years_of(decade)) is not none
 }

@@ -20,12 +20,20 @@ pub fn decade_of(year: Year) -> Decade {
 }
 
 pub fn years_of(decade: Decade) -> Span {
+  claim every year: Year {
+    (result.from <= year <= result.to) == (year / 10 == 191 + decade)
+  }
+
   Span { from: 1910 + 10 * decade, to: 1919 + 10 * decade }
 }
 
 pub fn decade_name(decade: Decade) -> Text { "{years_of(decade).from}s" }
 
-pub fn Span.has(self, year: Int) -> Bool { @from <= year <= @to }
+pub fn Span.has(self, year: Int) -> Bool {
+  claim result == not (year < @from or year > @to)
+
+  @from <= year <= @to
+}
 
 pub fn Span.overlap(self, other: Span) -> Span? {
   claim every year: Year {
