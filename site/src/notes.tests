@@ -51,7 +51,11 @@ test "objects from the same year are ranked as the handbook says" {
   set_time_limit(120s)
   tab = open_tab("/")
   fill_case(tab, [
-    "Scissors, 1910", "Cane, 1910", "Stained shoes, 1922", "X-ray, 1933", "Pill bottle, 1941",
+    "Scissors, 1910",
+    "Cane, 1910",
+    "Stained shoes, 1922",
+    "X-ray, 1933",
+    "Pill bottle, 1941",
     "Empty purse, 1960",
   ])
   expect tab.texts(css(".belief"))[0] == "They see Teaching"

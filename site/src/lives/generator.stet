@@ -26,6 +26,8 @@ data Period {
 
 // Drafts lives until there's one that can be done justice.
 pub fn generate(seed: Int) -> Life {
+  claim find_just_case(result) is not none
+
   var rng = random.new(seed)
   loop {
     candidate = draft(edit rng)

@@ -1,3 +1,4 @@
+import ../rules/curation { Curation }
 import ../rules/life { inherited_count, keepsake_of }
 import ../rules/years { decade_of }
 
@@ -11,6 +12,22 @@ test "some six objects do her complete justice" (seed: u16) {
   shown = find_just_case(life) else panic("there's no such case")
   expect shown.size == 6 and Set.of(shown).size == 6
   expect life.reading_of(shown).beliefs.map(belief => belief.theme) == life.truth
+}
+
+test "a player can show those six at the third exhibition, and score eight" (seed: u16) {
+  life = generate(seed)
+  var progress = Curation()
+  for id in 0..6 { expect progress.put_in(id) }
+  for _ in 0..2 {
+    progress.open()
+    progress.close()
+  }
+
+  for id in 0..6 { progress.take_out(id) }
+  for id in find_just_case(life) else [] { expect progress.put_in(id) }
+  progress.open()
+  progress.close()
+  expect progress.phase == :finished and life.justice(life.reading_of(progress.shown)) == 8
 }
 
 // Whether `text` could be `written` with its names filled in.

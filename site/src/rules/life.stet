@@ -60,7 +60,10 @@ pub fn Life.exhibit(self, id: ObjectId) -> Exhibit {
 
 pub fn Life.reading_of(self, shown: [ObjectId]) -> Reading {
   // Visitors see every object in the case, as its own kind and with its own event's date.
-  claim result == visitors.infer(shown.map(id => Exhibit { kind: @objects[id].kind, year: @events[@objects[id].event].year }))
+  claim result == visitors.infer(shown.map(id => Exhibit {
+    kind: @objects[id].kind,
+    year: @events[@objects[id].event].year,
+  }))
 
   visitors.infer(shown.map(id => @exhibit(id)))
 }

@@ -8,9 +8,24 @@ const fewest_true_decades = 4
 // What could stand for one decade.
 data Choice { objects: List<ObjectId>, can_be_gap: Bool }
 
+// Whether this is a full case, from which visitors get every decade right.
+spec fn is_just(life: Life, shown: [ObjectId]) -> Bool {
+  shown.size == 6 and are_distinct(shown) and every decade: Decade {
+    life.reading_of(shown).beliefs[decade].theme == life.truth[decade]
+  }
+}
+
+spec fn are_distinct(ids: [ObjectId]) -> Bool {
+  every later in 0..ids.size {
+    every earlier in 0..later { ids[earlier] != ids[later] }
+  }
+}
+
 // Looks for six objects from which visitors would get every decade right. It tries only those that
 // look like what happened, and at most one from each decade, so it may miss a cleverer case.
 pub fn find_just_case(life: Life) -> List<ObjectId>? {
+  claim if result is some(shown) { is_just(life, shown) }
+
   for story in Story.all {
     choices = decades.map(decade => Choice {
       objects: honest_objects(life, decade),
@@ -25,6 +40,8 @@ pub fn find_just_case(life: Life) -> List<ObjectId>? {
 }
 
 fn honest_objects(life: Life, decade: Decade) -> List<ObjectId> {
+  claim every id in result { decade_of(life.year_of(id)) == decade }
+
   var found = List<ObjectId>()
   for id in 0..object_count {
     exhibit = life.exhibit(id)
@@ -38,6 +55,17 @@ fn honest_objects(life: Life, decade: Decade) -> List<ObjectId> {
 
 // `choices` has the decades that haven't been decided yet.
 fn extend(life: Life, choices: [Choice], chosen: [ObjectId]) -> List<ObjectId>? {
+  // Each object comes from a later decade than those before it, so none is chosen twice.
+  proved require are_distinct(chosen)
+  proved require every id in chosen { decade_of(life.year_of(id)) < decade_count - choices.size }
+  proved require every i in 0..choices.size {
+    every id in choices[i].objects {
+      decade_of(life.year_of(id)) == decade_count - choices.size + i
+    }
+  }
+
+  claim if result is some(shown) { is_just(life, shown) }
+
   if chosen.size == case_size {
     if life.justice(life.reading_of(chosen)) < decade_count { return none }
     return copy chosen
