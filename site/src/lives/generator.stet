@@ -1,8 +1,11 @@
 // Makes up a life from a number. The same number always gives the same life.
 import random { Rng }
-import ../rules/life { Acquaintance, Dancer, Event, EventId, Life, Object, acquaintance_count }
+import ../rules/life {
+  Acquaintance, AcquaintanceId, Dancer, Event, EventId, Life, Object, acquaintance_count,
+  event_count, keepsake_of,
+}
 import ../rules/solution { find_just_case }
-import ../rules/years { Decade, Span, Year, decade_count, decades, years_of }
+import ../rules/years { Decade, Span, Year, decade_count, decade_of, decades, years_of }
 import ./chapter { Chapter, Tagged }
 import ./childhood
 import ./later
@@ -17,7 +20,7 @@ const secret_count = 2
 // A chapter, with the dates and names that it has in one life.
 data Period {
   chapter: Chapter,
-  years: List<Year>,
+  years: List<Year> where it.size == episodes_per_chapter,
   home: Text,
   city: Text,
   abroad: Text,
@@ -27,6 +30,8 @@ data Period {
 // Drafts lives until there's one that can be done justice.
 pub fn generate(seed: Int) -> Life {
   claim find_just_case(result) is not none
+  claim is_in_order(result.events)
+  claim every giver: AcquaintanceId { was_there(result, giver) }
 
   var rng = random.new(seed)
   loop {
@@ -35,7 +40,28 @@ pub fn generate(seed: Int) -> Life {
   }
 }
 
+// Each decade has three events, and each event comes in a later year than the one before.
+spec fn is_in_order(events: [Event]) -> Bool {
+  every id in 0..events.size {
+    decade_of(events[id].year) == id / 3 and (id == 0 or events[id - 1].year < events[id].year)
+  }
+}
+
+// A guest met her in the decade that they testify about. They knew her at each of its events, and
+// in the year of their keepsake.
+spec fn was_there(lived: Life, giver: AcquaintanceId) -> Bool {
+  person = lived.acquaintances[giver]
+  decade_of(person.knew.from) == person.knew_best
+    and person.knew.has(lived.year_of(keepsake_of(giver)))
+    and every event in lived.events {
+      decade_of(event.year) != person.knew_best or person.knew.has(event.year)
+    }
+}
+
 fn draft(edit rng: Rng) -> Life {
+  claim is_in_order(result.events)
+  claim every giver: AcquaintanceId { was_there(result, giver) }
+
   dancer = draft_dancer(edit rng)
   periods = draft_periods(edit rng, dancer.home)
   witnessed = rng.sample(decades, acquaintance_count)
@@ -48,12 +74,22 @@ fn draft(edit rng: Rng) -> Life {
   rng.shuffle(edit objects)
   objects.append(witnessed.map(decade => keepsake(periods[decade], decade)))
 
+  var acquaintances = List<Acquaintance>()
+  for done, decade in witnessed {
+    invariant acquaintances.size == done
+    invariant every i, person in acquaintances {
+      saw_all_of(person, periods[witnessed[i]], witnessed[i])
+    }
+
+    acquaintances.push(draft_acquaintance(edit rng, periods, decade))
+  }
+
   Life {
     dancer,
     truth: periods.map(period => period.chapter.theme),
-    events: periods.flat_map(period => period.events()),
+    events: events_of(periods),
     objects,
-    acquaintances: witnessed.map(decade => draft_acquaintance(edit rng, periods, decade)),
+    acquaintances,
   }
 }
 
@@ -71,7 +107,13 @@ fn draft_dancer(edit rng: Rng) -> Dancer {
   }
 }
 
+spec fn is_dated_in(period: Period, decade: Int) -> Bool {
+  1910 + 10 * decade <= period.years[0] < period.years[1] < period.years[2] < 1920 + 10 * decade
+}
+
 fn draft_periods(edit rng: Rng, home: Str) -> List<Period> {
+  claim every decade, period in result { is_dated_in(period, decade) }
+
   var chapters = rng.sample(childhood.chapters, 1)
   chapters.append(rng.sample(prime.chapters, 3))
   chapters.append(rng.sample(later.chapters, 4))
@@ -80,6 +122,8 @@ fn draft_periods(edit rng: Rng, home: Str) -> List<Period> {
 
   var periods = List<Period>(), moves = 0
   for decade, chapter in chapters {
+    invariant periods.size == decade and every i, period in periods { is_dated_in(period, i) }
+
     // Each episode has its own third of the decade, which keeps them in order.
     start = years_of(decade).from
     years = [(0, 2), (3, 6), (7, 9)].map(((low, high)) => Year(start + rng.between(low, high)))
@@ -98,8 +142,18 @@ fn draft_periods(edit rng: Rng, home: Str) -> List<Period> {
   periods
 }
 
+spec fn saw_all_of(person: Acquaintance, period: Period, decade: Decade) -> Bool {
+  person.knew_best == decade
+    and decade_of(person.knew.from) == decade
+    and person.knew.from <= period.years[0]
+    and period.years[2] <= person.knew.to
+}
+
 // A witness saw all of their own chapter's events, and some stayed in touch into the next decade.
 fn draft_acquaintance(edit rng: Rng, periods: [Period], decade: Decade) -> Acquaintance {
+  proved require if decade < periods.size { is_dated_in(periods[decade], decade) }
+  claim saw_all_of(result, periods[decade], decade)
+
   period = periods[decade]
   span = years_of(decade)
   could_stay = periods.get(decade + 1) is some(next) and next.chapter.theme != :solitude
@@ -137,6 +191,8 @@ fn bequest(period: Period, decade: Decade, is_secret: Bool) -> List<Object> {
 }
 
 fn keepsake(period: Period, decade: Decade) -> Object {
+  claim result.event == 3 * decade + 2
+
   period.object(period.chapter.witness.keepsake, event_id(decade, episodes_per_chapter - 1))
 }
 
@@ -145,10 +201,18 @@ fn Period.object(self, tagged: Tagged, event: EventId) -> Object {
   Object { kind, tag: @fill_in(tag), event }
 }
 
-fn Period.events(self) -> List<Event> {
-  List.filled_by(episodes_per_chapter, index => {
-    Event { year: @years[index], account: @fill_in(@chapter.episodes[index].account) }
-  })
+fn events_of(periods: [Period]) -> List<Event> {
+  claim result.size == 24
+  claim every id: EventId { result[id].year == periods[id / 3].years[id % 3] }
+
+  List.filled_by(
+    event_count,
+    id => periods[id / episodes_per_chapter].event(id % episodes_per_chapter),
+  )
+}
+
+fn Period.event(self, index: Int) -> Event {
+  Event { year: @years[index], account: @fill_in(@chapter.episodes[index].account) }
 }
 
 fn Period.fill_in(self, text: Str) -> Text {

@@ -90,6 +90,15 @@ test "two decades have nothing among the sixty that looks like the truth" (seed:
   }
 
   expect honest.size == 6
+
+  // A keepsake makes up for each.
+  for id in 60..65 {
+    decade = decade_of(life.year_of(id))
+    expect life.objects[id].kind.face == life.truth[decade]
+    honest.add(decade)
+  }
+
+  expect honest.size == 8
 }
 
 test "each of the familiar stories is the way to do justice to some life" {
