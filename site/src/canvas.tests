@@ -1,5 +1,5 @@
 import test_tabs { BrowserTab, css, open_tab, wait }
-import ./playing { fill_case, pick, prodigy, recluse }
+import ./playing { fill_case, pick, prodigy, recluse, resume }
 
 with test_tabs
 
@@ -13,9 +13,11 @@ fn open_gallery() -> BrowserTab {
 // The scene is 720 units wide, whatever the size of the canvas.
 fn scale_of(tab: BrowserTab) -> F64 { tab.bounding_box(css("#gallery")).width / 720.0 }
 
-fn is_dark(tab: BrowserTab, x: F64, y: F64) -> Bool {
-  tab.color_at(css("#gallery"), x * scale_of(tab), y * scale_of(tab)).r < 130
+fn light_at(tab: BrowserTab, x: F64, y: F64) -> Int {
+  tab.color_at(css("#gallery"), x * scale_of(tab), y * scale_of(tab)).r
 }
+
+fn is_dark(tab: BrowserTab, x: F64, y: F64) -> Bool { light_at(tab, x, y) < 130 }
 
 test "an object that's picked is painted in the case" {
   tab = open_gallery()
@@ -56,6 +58,38 @@ test "the shadow is the figure that visitors see, and fades when the case is emp
     == "A pile of objects, whose shadow on the wall is The Recluse"
   fill_case(tab, [])
   expect shadows(tab) == (false, false)
+}
+
+// Two objects that tell a story, and a point on the wall that only its figure covers.
+data Landmark { title: Text, ids: List<Int>, x: F64, y: F64 }
+
+const landmarks: List<Landmark> = [
+  Landmark { title: "The Star", ids: [2, 3], x: 486, y: 112 },     // Her head
+  Landmark { title: "The Teacher", ids: [2, 5], x: 558, y: 304 },  // Her pupil
+  Landmark { title: "The Prodigy", ids: [0, 1], x: 462, y: 412 },  // The music box
+  Landmark { title: "The Exile", ids: [0, 3], x: 354, y: 304 },    // The suitcase
+  Landmark { title: "The Recluse", ids: [2, 4], x: 342, y: 412 },  // The cat
+  Landmark { title: "The Muse", ids: [0, 10], x: 378, y: 352 },    // Her long dress
+  Landmark { title: "The Rebel", ids: [6, 9], x: 426, y: 76 },     // The flag
+  Landmark { title: "The Martyr", ids: [2, 6], x: 462, y: 220 },   // Her bent back
+]
+
+test "each of the eight stories casts its own figure" {
+  set_time_limit(120s)
+  tab = open_gallery()
+  tab.set_reduced_motion(true)
+  var walls = List<List<Int>>()
+  for landmark in landmarks {
+    resume(tab, landmark.ids, 0, "arranging")
+    wait(1s)
+    expect tab.texts(css(".placard em")) == [landmark.title]
+    expect is_dark(tab, landmark.x, landmark.y)
+    walls.push(landmarks.map(it => light_at(tab, it.x, it.y)))
+  }
+
+  for own, wall in walls {
+    expect walls.count(other => other[own] < wall[own] + 30) == 1
+  }
 }
 
 test "only an object that the story can't explain keeps its own shadow" {

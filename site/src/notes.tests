@@ -65,3 +65,20 @@ test "objects from the same year are ranked as the handbook says" {
     "Fame, Love, Exile, Poverty, Pain, Solitude, Teaching, Defiance.",
   )
 }
+
+test "the handbook lists the eight stories that visitors know, decade by decade" {
+  set_time_limit(120s)
+  tab = open_tab("/")
+  tab.click("How visitors think")
+  beats = tab.texts(css(".beat"))
+  expect beats.chunks(8).map(row => row.join(" ")) == [
+    "Poverty Poverty Fame Fame Fame Fame Love Love",
+    "Pain Pain Teaching Teaching Teaching Teaching Teaching Fame",
+    "Fame Fame Pain Pain Poverty Poverty Solitude Solitude",
+    "Exile Poverty Exile Exile Exile Exile Exile Solitude",
+    "Solitude Fame Solitude Solitude Solitude Solitude Solitude Pain",
+    "Love Love Love Fame Love Love Love Solitude",
+    "Defiance Defiance Defiance Exile Defiance Defiance Defiance Teaching",
+    "Poverty Love Poverty Poverty Pain Pain Pain Poverty",
+  ]
+}

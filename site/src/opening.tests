@@ -1,5 +1,5 @@
 import test_tabs { css, open_tab }
-import ./playing { exhibit, fill_case, pick, prodigy, teacher }
+import ./playing { exhibit, fill_case, pick, prodigy, resume, teacher }
 
 with test_tabs
 
@@ -59,4 +59,17 @@ test "a guest who knew only the start of a decade disputes only those years" {
   tab.click("Open the doors")
   expect tab.texts(css(".guest:first-child .objection")) == ["1920–1923: Fame, not Pain"]
   expect tab.has_text(css(".guest:first-child q"), "Pain, in 1923? I saw less of her by then")
+}
+
+test "all five come back to the last opening, object again, and bring nothing" {
+  set_time_limit(120s)
+  tab = open_tab("/")
+  resume(tab, [53, 48, 30, 35, 17, 36], 3, "opening")  // These are the objects of `prodigy`.
+  expect tab.texts(css(".guest h3 b")) == ["Emil", "Harriet", "Colette", "Clothilde", "Minette"]
+  expect tab.texts(css(".objection")) == [
+    "1940–1948: Teaching, not Pain",
+    "1970–1979: Love, not Solitude",
+    "1910–1919: Defiance, not Fame",
+  ]
+  expect tab.count(css(".approval")) == 2 and tab.count(css(".gift")) == 0
 }
