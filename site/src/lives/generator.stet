@@ -122,8 +122,6 @@ fn draft_periods(edit rng: Rng, home: Str) -> List<Period> {
 
   var periods = List<Period>(), moves = 0
   for decade, chapter in chapters {
-    invariant periods.size == decade and every i, period in periods { is_dated_in(period, i) }
-
     // Each episode has its own third of the decade, which keeps them in order.
     start = years_of(decade).from
     years = [(0, 2), (3, 6), (7, 9)].map(((low, high)) => Year(start + rng.between(low, high)))

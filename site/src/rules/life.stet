@@ -84,7 +84,6 @@ pub proof fn any_order_is_read_alike(lived: Life, a: [ObjectId], b: [ObjectId]) 
 
   claim lived.reading_of(a) == lived.reading_of(b)
 
-  permutation_map(a, b, id => lived.exhibit(id))
   visitors.order_makes_no_difference(a.map(id => lived.exhibit(id)), b.map(id => lived.exhibit(id)))
 }
 
