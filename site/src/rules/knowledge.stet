@@ -13,6 +13,11 @@ pub fn voucher(lived: Life, progress: Curation, decade: Decade) -> Acquaintance?
     every person in met { not knew_her_in(person, decade) }
   }
 
+  // Someone who knew her best then is named before someone who had only stayed in touch.
+  claim if any person in met { person.knew_best == decade and knew_her_in(person, decade) } {
+    result is some(named) and named.knew_best == decade
+  }
+
   guests = lived.acquaintances[..progress.guest_count()]
   guests.filter(person => knew_her_in(person, decade)).max_by(person => person.knew_best == decade)
 }

@@ -32,6 +32,9 @@ pub fn objections(life: Life, person: Acquaintance, reading: Reading) -> List<Ob
     }
   }
 
+  // They go through the years in order, and raise no mistake twice.
+  claim every i in 1..result.size { result[i - 1].years.to < result[i].years.from }
+
   decades.filter_map(decade => dispute(life, person, reading, decade))
 }
 
