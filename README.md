@@ -11,6 +11,7 @@ one has been tried only in Chromium.
     stet run --watch                # serves the page, and needs Node 22.15 or later
     stet prove --thorough           # proves the claims
     stet test --thorough --scripts  # runs the tests, and needs Chromium
+    slow/every-bequest.sh           # generates every life, in a few minutes
 
 ## How to play
 
@@ -28,37 +29,62 @@ a new life from a number, which a friend can play too. The game is saved in the 
 
 ## The rules, and how each is kept
 
-**Visitors go only by the displayed objects and their dates.** It's proved that two cases with the
-same kinds and years, in the same order, are read alike, whatever the lives and tags behind them.
-It's proved that the order makes no difference either.
+The proofs cover rules/ and the generator, for calls that return. They don't show that nothing
+panics, and they stop short of game.stet and the views, which pass the rules their values and show
+the answers.
 
-**They choose the story that explains the most.** It's proved that no story explains more objects,
+**Visitors go only by the displayed objects and their dates.** It's proved that they see every
+object in the case, and that two cases with the same kinds and years are read alike, whatever the
+lives and tags behind them. It's proved that the order of the case makes no difference either.
+
+**They choose the story that explains the most.** It's proved that a story *explains* just those
+objects that suggest its theme for their decade, that no story explains more than the chosen one,
 and that none that explains as many is simpler or comes earlier in the list. It's also proved that
 they follow that story in every decade, unless the decade has objects and the story explains none of
-them, and that they then take the earliest at face value, with ties settled as below. A story
-*explains* an object that suggests its theme for that decade, which is proved. It's *simpler* if it
-changes theme less often, and that count is tested for each of the eight.
+them, and that they then take the earliest at face value, with a tie settled as under Decisions. A
+story is *simpler* if it changes theme less often. That count and each story's themes are only
+tested, for all eight.
 
 **Every object belongs to one real event.** The types give each object exactly one of the life's 24
 events, from which it takes its date, and give a life sixty objects and five keepsakes. That's
-checked whenever a life is made. That each tag lands on the event that it was written for is only
-tested, on generated lives.
+checked whenever a life is made. It's proved that the events are in order, three to a decade. That
+each tag lands on the event that it was written for is only tested, on generated lives.
 
 **Acquaintances dispute only claims about years when they knew her.** That's proved. It's also
-proved that they dispute every mistake about those years, never dispute what's true, and give the
-right correction. The words that they say are only tested, by a few examples.
+proved that they dispute every mistake about those years once, never dispute what's true, and give
+the right correction. In every generated life, it's proved that a guest met her in the decade that
+they testify about, and knew her at its three events and in the year of their keepsake.
+
+Their words are only tested. Every testimony and recollection is set against every mistake, and has
+to bring up the mistake, then the truth, and no other theme. The visitors' 64 sentences are checked
+for their theme and decade. Both tests go by a list of cue words, so they'd miss a stray "not".
 
 **Six objects, and three exhibitions.** It's proved that the case never holds more than six objects,
-one object twice, or a keepsake before its giver has come. It's also proved that there are at most
-three exhibitions, each of a full case, and that opening doors that are open changes nothing.
+one object twice, or a keepsake before its giver has come, and that any other object goes in while
+it's being arranged. Putting an object in or taking it out changes nothing but the case. There are
+at most three exhibitions, each of a full case, and opening doors that are open changes nothing. A
+decade's box has all of the museum's objects from that decade and no others, oldest first. Those
+are all proved. A saved game's limits are checked as it's read, but its earlier exhibitions are
+checked only for having six objects.
 
-**Every life can be done justice.** The generator searches each life for six objects that get all
-eight decades right, and throws it away if it finds none. So this is checked for every life, and not
-proved. Those six may include keepsakes, which have all arrived by the third exhibition. That the
-generator always comes to such a life is only tested.
+**The score is the number of decades that visitors get right.** That's proved, from 0 to 8. The
+ending's score and verdict are tested at each of the nine.
+
+**Every life can be done justice.** The generator searches each life for a case that gets all eight
+decades right, and throws it away if it finds none, so this is checked whenever a life is made. It's
+proved that no life skips that check, that what the search finds is six different objects that do
+get every decade right, and that every keepsake has arrived before the third case is arranged. That
+the generator comes to such a life at all isn't proved. slow/every-bequest.sh tries all 99,999
+numbers.
+
+**A bequest's number always gives the same life.** Saved games and friends rely on this, and it's
+only tested. lives/bequests.tests has fingerprints of 300 lives, and a page test loads an old save
+of number 99,999 in the browser. Adding a chapter, or changing the generator or the visitors' rules,
+changes lives. If the fingerprint of their facts fails, undo the change, or keep it to new numbers.
 
 Nothing that the page shows is proved. Page tests play whole games, and read back the story, the
-notes, the objections, the scores and some of the canvas's pixels. The drawings were judged by eye.
+notes, the objections, the scores and some of the canvas's pixels, including each story's shadow.
+The drawings were judged by eye, as was the sense of the tags and of most of the crowd's remarks.
 
 ## Decisions where the brief is silent
 
@@ -69,14 +95,15 @@ notes, the objections, the scores and some of the canvas's pixels. The drawings 
 - Three acquaintances come to the first exhibition, and two more to the second. All come back. Each
   gives one keepsake, whether or not they object.
 - In two decades, nothing among the sixty looks like the truth at face value, and only a keepsake does.
+- A decade's theme holds for all ten of its years. So a guest who lost touch in 1921 speaks for the
+  theme of the 1920s, even if its first event is dated 1922. About one life in twelve has such a guest.
 - Everyone starts with bequest number 1.
 
 ## The code
 
 In site/src, rules/ has the rules and their claims, with no vars or views. lives/ has the written
 chapters and the generator, and words/ has what people say. paint/ draws, views/ has the markup, and
-game.stet has the state. A saved game holds only the bequest's number and not its life, so adding a
-chapter or changing the generator gives saved games a different dancer.
+game.stet has the state. A saved game holds only the bequest's number, and not its life.
 
 The page uses Stet's look, tabs, dialogs, toasts and data table. It leaves extra/sortable, because
 the order of the case means nothing and a click is all that's needed, and tooltips, because the tags
