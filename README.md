@@ -61,11 +61,11 @@ for their theme and decade. Both tests go by a list of cue words, so they'd miss
 
 **Six objects, and three exhibitions.** It's proved that the case never holds more than six objects,
 one object twice, or a keepsake before its giver has come, and that any other object goes in while
-it's being arranged. Putting an object in or taking it out changes nothing but the case. There are
-at most three exhibitions, each of a full case, and opening doors that are open changes nothing. A
-decade's box has all of the museum's objects from that decade and no others, oldest first. Those
-are all proved. A saved game's limits are checked as it's read, but its earlier exhibitions are
-checked only for having six objects.
+it's being arranged and has room. Putting an object in or taking it out changes nothing but the
+case. There are at most three exhibitions, each of a full case, and opening doors that are open
+changes nothing. A decade's box has all of the museum's objects from that decade and no others,
+oldest first. Those are all proved. A saved game's limits are checked as it's read, but its earlier
+exhibitions are checked only for having six objects.
 
 **The score is the number of decades that visitors get right.** That's proved, from 0 to 8. The
 ending's score and verdict are tested at each of the nine.
