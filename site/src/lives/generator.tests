@@ -111,3 +111,11 @@ test "each of the familiar stories is the way to do justice to some life" {
 
   expect found.size == 8
 }
+
+test "Minette, who remembers her in hospital, still knew her when she fell" {
+  life = generate(76)
+  (guest, fall) = (life.acquaintances[4], life.events[6])
+  expect guest.name == "Minette" and decade_of(guest.knew.to) == decade_of(fall.year)
+  expect fall == Event { year: 1932, account: "She fell through an open trap during Ondine." }
+  expect guest.knew.has(fall.year)
+}
