@@ -32,6 +32,7 @@ pub fn generate(seed: Int) -> Life {
   claim find_just_case(result) is not none
   claim is_in_order(result.events)
   claim every giver: AcquaintanceId { was_there(result, giver) }
+  claim every person in result.acquaintances { saw_each_decade_begin(person, result.events) }
 
   var rng = random.new(seed)
   loop {
@@ -58,9 +59,17 @@ spec fn was_there(lived: Life, giver: AcquaintanceId) -> Bool {
     }
 }
 
+// A guest speaks for every decade that their years reach, so they knew her at its first event.
+spec fn saw_each_decade_begin(person: Acquaintance, events: [Event]) -> Bool {
+  every year: Year {
+    if person.knew.has(year) { person.knew.has(events[3 * decade_of(year)].year) }
+  }
+}
+
 fn draft(edit rng: Rng) -> Life {
   claim is_in_order(result.events)
   claim every giver: AcquaintanceId { was_there(result, giver) }
+  claim every person in result.acquaintances { saw_each_decade_begin(person, result.events) }
 
   dancer = draft_dancer(edit rng)
   periods = draft_periods(edit rng, dancer.home)
