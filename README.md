@@ -53,7 +53,8 @@ each tag lands on the event that it was written for is only tested, on generated
 **Acquaintances dispute only claims about years when they knew her.** That's proved. It's also
 proved that they dispute every mistake about those years once, never dispute what's true, and give
 the right correction. In every generated life, it's proved that a guest met her in the decade that
-they testify about, and knew her at its three events and in the year of their keepsake.
+they testify about, and knew her at its three events and in the year of their keepsake. One who
+stayed in touch into the next decade is proved to have known her at its first event.
 
 Their words are only tested. Every testimony and recollection is set against every mistake, and has
 to bring up the mistake, then the truth, and no other theme. The visitors' 64 sentences are checked
@@ -95,8 +96,8 @@ The drawings were judged by eye, as was the sense of the tags and of most of the
 - Three acquaintances come to the first exhibition, and two more to the second. All come back. Each
   gives one keepsake, whether or not they object.
 - In two decades, nothing among the sixty looks like the truth at face value, and only a keepsake does.
-- A decade's theme holds for all ten of its years. So a guest who lost touch in 1921 speaks for the
-  theme of the 1920s, even if its first event is dated 1922. About one life in twelve has such a guest.
+- A decade has one theme. So a guest who lost touch in 1923 disputes only 1920–1923, but that settles
+  the player's note on the 1920s.
 - Everyone starts with bequest number 1.
 
 ## The code

@@ -66,5 +66,5 @@ test "the first 200 bequests, and 100 more up to the last, give the lives that t
   expect fingerprint(lives.flat_map(facts_of)) == "f84b5b73a821aeb9"
 
   // This one may be recorded again after a correction, if the player would conclude the same.
-  expect fingerprint(lives.flat_map(words_of)) == "9e48307fb03fc30b"
+  expect fingerprint(lives.flat_map(words_of)) == "833bd4b83ef8e729"
 }

@@ -88,6 +88,7 @@ fn draft(edit rng: Rng) -> Life {
     invariant acquaintances.size == done
     invariant every i, person in acquaintances {
       saw_all_of(person, periods[witnessed[i]], witnessed[i])
+        and left_after_an_event(person, periods)
     }
 
     acquaintances.push(draft_acquaintance(edit rng, periods, decade))
@@ -156,17 +157,23 @@ spec fn saw_all_of(person: Acquaintance, period: Period, decade: Decade) -> Bool
     and period.years[2] <= person.knew.to
 }
 
-// A witness saw all of their own chapter's events, and some stayed in touch into the next decade.
+spec fn left_after_an_event(person: Acquaintance, periods: [Period]) -> Bool {
+  last = decade_of(person.knew.to)
+  last < periods.size and periods[last].years[0] <= person.knew.to
+}
+
+// A witness saw all of their own chapter's events, and some stayed in touch until the next chapter
+// had begun.
 fn draft_acquaintance(edit rng: Rng, periods: [Period], decade: Decade) -> Acquaintance {
-  proved require if decade < periods.size { is_dated_in(periods[decade], decade) }
-  claim saw_all_of(result, periods[decade], decade)
+  proved require every index, dated in periods { is_dated_in(dated, index) }
+  claim saw_all_of(result, periods[decade], decade) and left_after_an_event(result, periods)
 
   period = periods[decade]
   span = years_of(decade)
   could_stay = periods.get(decade + 1) is some(next) and next.chapter.theme != :solitude
   from = rng.between(span.from, period.years[0])
   to = if could_stay and rng.chance(0.4) {
-    span.to + rng.between(2, 7)
+    max(span.to + rng.between(2, 7), periods[decade + 1].years[0])
   } else {
     rng.between(period.years[episodes_per_chapter - 1], span.to)
   }
