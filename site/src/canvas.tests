@@ -133,3 +133,12 @@ test "at the end, the shadow is who she really was in the chosen decade" {
   wait(4s)
   expect not is_dark(tab, 530, 60) and is_dark(tab, 600, 425)
 }
+
+test "a double click on the medal leaves the shoes, which slide into its place" {
+  set_time_limit(120s)
+  tab = open_gallery()
+  fill_case(tab, prodigy[..2])
+  tab.point_at(css("#gallery"), 188.0 * scale_of(tab), 399.0 * scale_of(tab))
+  tab.double_click(css("#gallery"))
+  expect tab.texts(css(".case li button")) == ["1922"]
+}
