@@ -1,5 +1,5 @@
 import test_tabs { BrowserTab, css, open_tab, wait }
-import ./playing { fill_case, pick, prodigy, recluse, resume }
+import ./playing { fill_case, pick, prodigy, prodigy_ids, recluse, resume }
 
 with test_tabs
 
@@ -141,4 +141,40 @@ test "a double click on the medal leaves the shoes, which slide into its place" 
   tab.point_at(css("#gallery"), 188.0 * scale_of(tab), 399.0 * scale_of(tab))
   tab.double_click(css("#gallery"))
   expect tab.texts(css(".case li button")) == ["1922"]
+}
+
+type Gesture = click | double_click | tap | double_tap
+
+fn press_pile(tab: BrowserTab, gesture: Gesture, place: (F64, F64)) {
+  (x, y) = (place.0 * scale_of(tab), place.1 * scale_of(tab))
+  tab.point_at(css("#gallery"), x, y)
+  match gesture {
+    :click => {
+      tab.pointer_down()
+      tab.pointer_up()
+    }
+    :double_click => tab.double_click(css("#gallery"))
+    :tap | :double_tap => for _ in 0..if gesture == :tap { 1 } else { 2 } {
+      tab.finger_down(css("#gallery"), x, y)
+      tab.finger_up()
+    }
+  }
+}
+
+// A point on each object of a full pile, in the order that they went in.
+const pile_places: List<(F64, F64)> = [
+  (190, 410), (120, 400), (255, 400), (150, 335), (230, 335), (190, 270),
+]
+
+test "however an object in the pile is pressed, it comes out and the other five stay" {
+  set_time_limit(120s)
+  gesture = each(Gesture.all)
+  tab = open_gallery()
+  years: List<Text> = ["1919", "1922", "1933", "1941", "1956", "1960"]
+  for index, place in pile_places {
+    resume(tab, prodigy_ids, 0, "arranging")
+    wait(1s)
+    press_pile(tab, gesture, place)
+    expect tab.texts(css(".case li button")) == years.filter(year => year != years[index])
+  }
 }

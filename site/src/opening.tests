@@ -1,5 +1,5 @@
 import test_tabs { css, open_tab }
-import ./playing { exhibit, fill_case, pick, prodigy, resume, teacher }
+import ./playing { exhibit, fill_case, pick, prodigy, prodigy_ids, resume, teacher }
 
 with test_tabs
 
@@ -64,7 +64,7 @@ test "a guest who knew only the start of a decade disputes only those years" {
 test "all five come back to the last opening, object again, and bring nothing" {
   set_time_limit(120s)
   tab = open_tab("/")
-  resume(tab, [53, 48, 30, 35, 17, 36], 3, "opening")  // These are the objects of `prodigy`.
+  resume(tab, prodigy_ids, 3, "opening")
   expect tab.texts(css(".guest h3 b")) == ["Emil", "Harriet", "Colette", "Clothilde", "Minette"]
   expect tab.texts(css(".objection")) == [
     "1940–1948: Teaching, not Pain",

@@ -13,6 +13,8 @@ pub const prodigy: List<Text> = [
   "Empty purse, 1960",
 ]
 
+pub const prodigy_ids: List<Int> = [53, 48, 30, 35, 17, 36]
+
 // The Recluse explains the key, the shoes, the birdcage and the pills.
 pub const recluse: List<Text> = [
   "Door key, 1916",
