@@ -141,6 +141,11 @@ test "a double click on the medal leaves the shoes, which slide into its place" 
   tab.point_at(css("#gallery"), 188.0 * scale_of(tab), 399.0 * scale_of(tab))
   tab.double_click(css("#gallery"))
   expect tab.texts(css(".case li button")) == ["1922"]
+
+  // A later click there is meant.
+  wait(1s)
+  press_pile(tab, :click, (188, 399))
+  expect tab.count(css(".case li button")) == 0
 }
 
 type Gesture = click | double_click | tap | double_tap

@@ -14,6 +14,11 @@ import ../words/remarks { remark }
 // After this many seconds, everything in a scene has come to rest.
 const settling_time = 10.0
 
+const double_press_time = 500ms
+
+// The place in the pile that was pressed a moment ago.
+var just_pressed: Int? = none
+
 // At the end, the wall shows her as she really was, one decade at a time.
 live is_revealed = game.progress.phase == :finished
 live true_theme = game.life.truth[game.open_box]
@@ -70,7 +75,17 @@ fn item(id: ObjectId, reading: Reading) -> Item {
 fn take_from_pile(event: PointerEvent) {
   scale = scene.width / event.width
   index = find_in_pile(at(event.x * scale, event.y * scale), game.progress.shown.size) else return
+  if index != @just_pressed { take_at(index) }
+}
+
+// The rest of a double click or tap would land on the object that slides into this one's place.
+action take_at(index: Int) {
+  restart if running
+
   game.take_out(game.progress.shown[index])
+  @just_pressed = index
+  await sleep(double_press_time)
+  @just_pressed = none
 }
 
 fn animate(canvas: HTMLCanvasElement) {
