@@ -1,5 +1,5 @@
 import test_tabs { css, open_tab }
-import ./playing { exhibit, fill_case, note, pick, prodigy }
+import ./playing { exhibit, fill_case, note, pick, prodigy, prodigy_ids, resume }
 
 with test_tabs
 
@@ -153,4 +153,19 @@ test "an object's card says how visitors can read it, and its tag says what it w
   expect tab.texts(css(".facts > span"))[..2] == ["Suggests Defiance", "or at a stretch Poverty"]
   expect tab.texts(css(".tag"))[0]
     == "The nuns said dancing or my plaits. I handed them the plaits."
+}
+
+test "pressing Enter twice on Another dancer only asks" {
+  set_time_limit(120s)
+  tab = open_tab("/")
+  resume(tab, prodigy_ids, 2, "arranging")
+  tab.press_in("Another dancer", "enter")
+  tab.press("enter")
+  expect tab.texts(css(".round")) == ["Exhibition 3 of 3"]
+
+  // The keyboard can still go through with it.
+  tab.press("tab")
+  expect tab.is_focused("Bequest number")
+  tab.press("enter")
+  expect tab.texts(css(".round")) == ["Exhibition 1 of 3"]
 }
