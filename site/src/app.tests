@@ -169,3 +169,26 @@ test "pressing Enter twice on Another dancer only asks" {
   tab.press("enter")
   expect tab.texts(css(".round")) == ["Exhibition 1 of 3"]
 }
+
+test "no button, pressed twice, loses the dancer, the case or an exhibition" {
+  set_time_limit(120s)
+  (held, phase) = each((1, "arranging"), (2, "opening"), (3, "finished"))
+  key = each("enter", "space")
+  tab = open_tab("/")
+  tab.set_frame_rate(1)
+  resume(tab, prodigy_ids, held, phase)
+
+  // This leaves out the boxes, objects and chapters, which have tests of their own.
+  labels = tab.texts(css("button:not(.plain, [role=tab])"))
+  expect labels.size >= 3
+  for label in labels {
+    resume(tab, prodigy_ids, held, phase)
+    tab.press_in(label, key)
+    tab.press(key)
+    tab.reload()
+    expect tab.texts(css(".masthead p")) == ["Nives Morpurgo, dancer, 1903–1990"]
+    expect tab.count(css(".case li button")) == 6
+    number = if phase == "finished" or label == "Back to the storeroom" { 3 } else { 2 }
+    expect tab.texts(css(".round")) == ["Exhibition {number} of 3"]
+  }
+}
