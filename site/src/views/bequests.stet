@@ -11,7 +11,8 @@ pub view BequestDialog(on.close) {
   }
 
   <dialog.Dialog aria-label="Another dancer" on.close={on.close()}>
-    <h2>"Another dancer"</h2>
+    // If the focus began in the field, a second Enter would erase the game.
+    <h2 tabindex="-1" autofocus>"Another dancer"</h2>
     <form on.submit={start()}>
       <p>
         "Each number makes a life of its own. {game.life.dancer.name} is number {game.bequest}, "
