@@ -36,3 +36,35 @@ test "a tab that's behind doesn't spend the last exhibition on a case that it is
   tab.click("Open the doors")
   expect tab.is_visible("Opening night")
 }
+
+type Move = put_in | take_out | open | close | guess | start
+
+fn make(tab: BrowserTab, move: Move) {
+  match move {
+    :put_in => tab.click(css(".object b", text: "Scissors, 1910"))
+    :take_out => tab.click("Take out Medal, 1919")
+    :open => tab.click("Open the doors")
+    :close => tab.click("Back to the storeroom")
+    :guess => tab.type(css("select"), "Fame")
+    :start => {
+      tab.click("Another dancer")
+      tab.press_in("Bequest number", "enter")
+    }
+  }
+}
+
+test "each move changes the game that the tab is showing, and never another dancer's" {
+  set_time_limit(120s)
+  move = each(Move.all)
+  var seen = saved_game(1, prodigy_ids[..if move == :put_in { 5 } else { 6 }], 0)
+  if move == :close { seen.curation.open() }
+  tab = open_tab("/")
+  for number in 1..=2 {
+    tab.store(:local, "game", json.encode(seen))
+    tab.reload()
+    newest = Saved { ..seen, bequest: number }
+    save_unheard(tab, newest)
+    make(tab, move)
+    expect (stored_game(tab) == newest) == (number == 2)
+  }
+}
