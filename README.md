@@ -99,6 +99,7 @@ The drawings were judged by eye, as was the sense of the tags and of most of the
 - A decade has one theme. So a guest who lost touch in 1923 disputes only 1920–1923, but that settles
   the player's note on the 1920s.
 - Everyone starts with bequest number 1.
+- A browser's tabs share one game. A move in a tab that has fallen behind only brings it up to date.
 
 ## The code
 

@@ -50,21 +50,38 @@ pub var open_box: Decade = 0
 
 pub fn look_in(decade: Decade) { @open_box = decade }
 
-pub fn put_in(id: ObjectId) {
-  if not @saved.change(it => it.curation.put_in(id)) {
-    toasts.show("Only six fit in the case. Take something out first.")
+// Every move goes through here. If this tab hasn't heard of another's latest moves, it only catches
+// up, since the player chose this one for a different game.
+fn play(move: pure fn(edit Saved)) {
+  seen = @saved.value
+  was_played = @saved.change(newest => {
+    if newest != seen { return false }
+    move(edit newest)
+    true
+  })
+
+  if not was_played {
+    toasts.show("This game has moved on in another tab, so have another look.")
   }
 }
 
-pub fn take_out(id: ObjectId) { @saved.change(it => it.curation.take_out(id)) }
+pub fn put_in(id: ObjectId) {
+  if @progress.is_full() {
+    toasts.show("Only six fit in the case. Take something out first.")
+  } else {
+    play(it => _ = it.curation.put_in(id))
+  }
+}
 
-pub fn open() { @saved.change(it => it.curation.open()) }
+pub fn take_out(id: ObjectId) { play(it => it.curation.take_out(id)) }
 
-pub fn close() { @saved.change(it => it.curation.close()) }
+pub fn open() { play(it => it.curation.open()) }
 
-pub fn guess(decade: Decade, theme: Theme?) { @saved.change(it => it.guesses[decade] = theme) }
+pub fn close() { play(it => it.curation.close()) }
+
+pub fn guess(decade: Decade, theme: Theme?) { play(it => it.guesses[decade] = theme) }
 
 pub fn start(number: BequestNumber) {
-  @saved.set(Saved { bequest: number })
+  play(it => it = Saved { bequest: number })
   @open_box = 0
 }

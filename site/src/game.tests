@@ -68,3 +68,17 @@ test "each move changes the game that the tab is showing, and never another danc
     expect (stored_game(tab) == newest) == (number == 2)
   }
 }
+
+test "a game that can't be saved goes on, and is saved once there's room" {
+  set_time_limit(120s)
+  tab = open_tab("/")
+  resume(tab, prodigy_ids, 0, "arranging")
+  tab.set_storage_full(true)
+  make(tab, :open)
+  expect tab.is_visible("Your changes couldn't be saved on this device.")
+  make(tab, :close)
+  make(tab, :open)
+  tab.set_storage_full(false)
+  make(tab, :close)
+  expect stored_game(tab) == saved_game(1, prodigy_ids, 2)
+}
