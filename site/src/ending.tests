@@ -1,5 +1,5 @@
 import test_tabs { BrowserTab, css, open_tab, wait }
-import ./playing { exhibit, just, prodigy, resume, teacher }
+import ./playing { exhibit, just, prodigy, prodigy_ids, resume, teacher }
 
 with test_tabs
 
@@ -79,4 +79,15 @@ test "her shadow dances through her real life until a decade is chosen" {
   wait(4s)
   expect tab.attribute(css("#gallery"), "aria-label")
     == "Her shadow as she really was in the 1960s: Poverty"
+}
+
+test "on a phone, the next game starts at the top, where the new dancer is named" {
+  set_time_limit(120s)
+  tab = open_tab("/")
+  tab.resize(360, 740)
+  resume(tab, prodigy_ids, 3, "finished")
+  tab.click("Take on another bequest")
+  tab.press_in("Bequest number", "enter")
+  expect tab.is_visible("Exhibition 1 of 3")
+  expect tab.bounding_box(css(".masthead p")).y >= 0.0
 }
