@@ -192,3 +192,20 @@ test "no button, pressed twice, loses the dancer, the case or an exhibition" {
     expect tab.texts(css(".round")) == ["Exhibition {number} of 3"]
   }
 }
+
+test "each change of screen leaves the focus on something that's in view" {
+  set_time_limit(120s)
+  tab = open_tab("/")
+  tab.set_frame_rate(1)
+  tab.resize(each(360, 1280), 740)
+  resume(tab, prodigy_ids, 1, "arranging")
+  for label in [
+    "Open the doors", "Back to the storeroom", "How visitors think", "Close", "Open the doors",
+    "See who she was", "Take on another bequest", "Cancel", "Take on another bequest",
+    "Unpack her boxes", "Another dancer", "Unpack her boxes",
+  ] {
+    tab.press_in(label, "enter")
+    expect tab.count(css(":focus")) == 1
+    expect 0.0 <= tab.bounding_box(css(":focus")).y < 740.0
+  }
+}
