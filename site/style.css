@@ -19,7 +19,7 @@ h1, h2, h3 { font-weight: 400; letter-spacing: 0; }
 .museum { max-width: 1500px; margin: 0 auto; padding: 0 24px 24px; background: none; }
 .masthead { display: flex; flex-wrap: wrap; align-items: baseline; gap: 4px 18px; padding: 12px 0; }
 .masthead h1 { margin: 0; color: var(--lamplight); font-size: 1.6rem; }
-.masthead p { margin: 0; font-size: 1.1rem; font-style: italic; }
+.masthead p { margin: 0; outline: 0; font-size: 1.1rem; font-style: italic; }
 .round { margin-right: auto; color: var(--muted-foreground); }
 
 main { display: grid; grid-template-columns: minmax(0, 9fr) minmax(0, 11fr); gap: 24px; align-items: start; }

@@ -19,7 +19,7 @@ view Page() {
   <div class="museum dark">
     <header class="masthead">
       <h1>"A Life in Six Objects"</h1>
-      <p>"{dancer.name}, dancer, {dancer.born}–{dancer.died}"</p>
+      <p id="dancer" tabindex="-1">"{dancer.name}, dancer, {dancer.born}–{dancer.died}"</p>
       <span class="round">"Exhibition {game.progress.number()} of {exhibition_count}"</span>
       <div class="row">
         <button on.click={@is_handbook_open = true}>"How visitors think"</button>

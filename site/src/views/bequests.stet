@@ -8,6 +8,9 @@ pub view BequestDialog(on.close) {
   fn start() {
     game.start(@number else return)
     on.close()
+
+    // The button that opened this may have gone with the old game.
+    Window.focus("dancer")
   }
 
   <dialog.Dialog aria-label="Another dancer" on.close={on.close()}>
