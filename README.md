@@ -42,8 +42,8 @@ objects that suggest its theme for their decade, that no story explains more tha
 and that none that explains as many is simpler or comes earlier in the list. It's also proved that
 they follow that story in every decade, unless the decade has objects and the story explains none of
 them, and that they then take the earliest at face value, with a tie settled as under Decisions. A
-story is *simpler* if it changes theme less often. That count and each story's themes are only
-tested, for all eight.
+story is *simpler* if it changes theme less often, and that count is proved. Each story's themes are
+only tested, for all eight.
 
 **Every object belongs to one real event.** The types give each object exactly one of the life's 24
 events, from which it takes its date, and give a life sixty objects and five keepsakes. That's
@@ -65,7 +65,7 @@ one object twice, or a keepsake before its giver has come, and that any other ob
 it's being arranged and has room. Putting an object in or taking it out changes nothing but the
 case. There are at most three exhibitions, each of a full case, and opening doors that are open
 changes nothing. A decade's box has all of the museum's objects from that decade and no others,
-oldest first. Those are all proved. A saved game's limits are checked as it's read, but its earlier
+once each and oldest first. Those are all proved. A saved game's limits are checked as it's read, but its earlier
 exhibitions are checked only for having six objects.
 
 **The score is the number of decades that visitors get right.** That's proved, from 0 to 8. The

@@ -129,6 +129,7 @@ pub fn Curation.box(self, lived: Life, decade: Decade) -> List<ObjectId> {
     result.has(id) == (@owns(id) and decade_of(lived.year_of(id)) == decade)
   }
 
+  claim every id: ObjectId { result.count(other => other == id) <= 1 }
   claim every i in 1..result.size { lived.year_of(result[i - 1]) <= lived.year_of(result[i]) }
 
   var found = List<ObjectId>()

@@ -17,6 +17,8 @@ pub fn Story.theme_in(self, decade: Decade) -> Theme { @arc[decade] }
 
 // The fewer times that a story changes its theme, the simpler it is.
 pub fn Story.turns(self) -> Int {
+  claim result == range_list(0, 7).count(decade => @arc[decade] != @arc[decade + 1])
+
   var turns = 0
   for decade in 1..decade_count {
     if @arc[decade] != @arc[decade - 1] { turns += 1 }

@@ -48,6 +48,11 @@ pub fn choose_story(exhibits: [Exhibit]) -> Story {
     }
   }
 
+  // The list starts with the simplest, so the two ways of settling a tie never disagree.
+  prove every first: Story {
+    every second: Story { Int(first) > Int(second) or first.turns() <= second.turns() }
+  }
+
   Story.all.min_by(story => (-count_explained(story, exhibits), story.turns()))
     else panic("there are no stories")
 }
