@@ -105,6 +105,10 @@ fn draft(edit rng: Rng) -> Life {
 
 fn pick<T: Copy>(edit rng: Rng, items: [T]) -> T { items[rng.below(items.size)] }
 
+// Stet doesn't promise that `Rng.between` or `Rng.chance` will give the same numbers in its next
+// release. Saved games depend on that, so this file keeps to below, float, sample and shuffle.
+fn between(edit rng: Rng, low: Int, high: Int) -> Int { low + rng.below(high - low + 1) }
+
 fn draft_dancer(edit rng: Rng) -> Dancer {
   origin = pick(edit rng, names.origins)
   first_name = pick(edit rng, origin.first_names)
@@ -112,7 +116,7 @@ fn draft_dancer(edit rng: Rng) -> Dancer {
   Dancer {
     name: "{first_name} {surname}",
     home: origin.home,
-    born: rng.between(1901, 1903),
+    born: between(edit rng, 1901, 1903),
     died: 1990,
   }
 }
@@ -134,7 +138,8 @@ fn draft_periods(edit rng: Rng, home: Str) -> List<Period> {
   for decade, chapter in chapters {
     // Each episode has its own third of the decade, which keeps them in order.
     start = years_of(decade).from
-    years = [(0, 2), (3, 6), (7, 9)].map(((low, high)) => Year(start + rng.between(low, high)))
+    years =
+      [(0, 2), (3, 6), (7, 9)].map(((low, high)) => Year(start + between(edit rng, low, high)))
     periods.push(Period {
       chapter,
       years,
@@ -171,11 +176,11 @@ fn draft_acquaintance(edit rng: Rng, periods: [Period], decade: Decade) -> Acqua
   period = periods[decade]
   span = years_of(decade)
   could_stay = periods.get(decade + 1) is some(next) and next.chapter.theme != :solitude
-  from = rng.between(span.from, period.years[0])
-  to = if could_stay and rng.chance(0.4) {
-    max(span.to + rng.between(2, 7), periods[decade + 1].years[0])
+  from = between(edit rng, span.from, period.years[0])
+  to = if could_stay and rng.float() < 0.4 {
+    max(span.to + between(edit rng, 2, 7), periods[decade + 1].years[0])
   } else {
-    rng.between(period.years[episodes_per_chapter - 1], span.to)
+    between(edit rng, period.years[episodes_per_chapter - 1], span.to)
   }
 
   witness = period.chapter.witness
