@@ -58,7 +58,8 @@ stayed in touch into the next decade is proved to have known her at its first ev
 
 Their words are only tested. Every testimony and recollection is set against every mistake, and has
 to bring up the mistake, then the truth, and no other theme. The visitors' 64 sentences are checked
-for their theme and decade. Both tests go by a list of cue words, so they'd miss a stray "not".
+for their theme and decade, and the crowd's 64 remarks for their theme. These tests go by lists of
+cue words. They catch a stray "not" in a visitor's sentence or a recollection, and nowhere else.
 
 **Six objects, and three exhibitions.** It's proved that the case never holds more than six objects,
 one object twice, or a keepsake before its giver has come, and that any other object goes in while
@@ -86,7 +87,7 @@ The generator uses only the random functions that Stet keeps the same from one r
 
 Nothing that the page shows is proved. Page tests play whole games, and read back the story, the
 notes, the objections, the scores and some of the canvas's pixels, including each story's shadow.
-The drawings were judged by eye, as was the sense of the tags and of most of the crowd's remarks.
+The drawings were judged by eye, as was the sense of the tags.
 
 ## Decisions where the brief is silent
 

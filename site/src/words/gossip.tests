@@ -1,5 +1,5 @@
 import ../rules/years { decades }
-import ./cues { themes_in }
+import ./cues { is_negated, themes_in }
 
 // The words that would place a sentence in each decade.
 const date_words: List<List<Text>> = [
@@ -16,6 +16,6 @@ const date_words: List<List<Text>> = [
 test "each sentence is about the theme and the decade that it's said of, and no other" {
   (theme, decade) = (each(Theme.all), each(decades))
   said = sentence(theme, decade)
-  expect themes_in(said) == [theme]
+  expect themes_in(said) == [theme] and not is_negated(said)
   expect decades.filter(it => date_words[it].any(word => said.contains(word))) == [decade]
 }

@@ -6,7 +6,7 @@ import ../lives/prime
 import ../rules/life { acquaintance_count }
 import ../rules/visitors { Belief, Reading }
 import ../rules/years { Span }
-import ./cues { themes_in }
+import ./cues { is_negated, themes_in }
 
 const twenties = Span { from: 1920, to: 1929 }
 const early_thirties = Span { from: 1930, to: 1933 }
@@ -37,7 +37,7 @@ test "of later years, a guest recalls what was true then, and leaves out their t
   truth = each(Theme.all)
   for believed in Theme.all.filter(theme => theme != truth) {
     speech = protest(guest, Objection { years: early_thirties, believed, truth })
-    expect themes_in(speech) == [believed, truth]
+    expect themes_in(speech) == [believed, truth] and not is_negated(speech)
     expect speech.contains("in 1933?") and not speech.contains(guest.testimony)
   }
 }
