@@ -13,6 +13,19 @@ one has been tried only in Chromium.
     stet test --thorough --scripts  # runs the tests, and needs Chromium
     slow/every-bequest.sh           # generates every life, in a few minutes
 
+## Questions for the owner
+
+- Should a guest who knew only part of a decade settle all of it? Today they do (see Decisions). The
+  note could instead stay a guess until someone who saw all three of its events has come.
+- Should each dancer keep her own save? There's one, so trying a friend's number ends the current
+  game, after a warning.
+- Should a save that can't be read be announced? The page just starts bequest 1, and keeps the old
+  text in storage as "game.unread".
+- Should a save that's edited to have an impossible first or second case be refused? The ending
+  scores that case as it stands. Refusing it would lose the whole game.
+- Should the crowd's remarks be text too? They're only painted, so a screen reader gets none of the
+  six, and with reduced motion just the third object's is shown.
+
 ## How to play
 
 1. Open each decade's box, read the tags, and note what you think really happened. Most objects
@@ -87,6 +100,7 @@ The generator uses only the random functions that Stet keeps the same from one r
 
 Nothing that the page shows is proved. Page tests play whole games, and read back the story, the
 notes, the objections, the scores and some of the canvas's pixels, including each story's shadow.
+They also try double presses, a tab that has fallen behind, full storage, and where the focus goes.
 The drawings were judged by eye, as was the sense of the tags.
 
 ## Decisions where the brief is silent
