@@ -79,8 +79,8 @@ one object twice, or a keepsake before its giver has come, and that any other ob
 it's being arranged and has room. Putting an object in or taking it out changes nothing but the
 case. There are at most three exhibitions, each of a full case, and opening doors that are open
 changes nothing. A decade's box has all of the museum's objects from that decade and no others,
-once each and oldest first. Those are all proved. A saved game's limits are checked as it's read, but its earlier
-exhibitions are checked only for having six objects.
+once each and oldest first. Those are all proved. A saved game's limits are checked as it's read, but
+its earlier exhibitions are checked only for having six objects.
 
 **The score is the number of decades that visitors get right.** That's proved, from 0 to 8. The
 ending's score and verdict are tested at each of the nine.
