@@ -2,8 +2,6 @@
 import test_tabs { BrowserTab, css, open_tab }
 import ./playing { prodigy_ids, resume }
 
-with test_tabs
-
 fn saved_game(number: BequestNumber, ids: [Int], held: Size) -> Saved {
   var played = Curation()
   for id in ids { _ = played.put_in(id) }
@@ -21,7 +19,8 @@ fn save_unheard(tab: BrowserTab, newer: Saved) {
 
 fn stored_game(tab: BrowserTab) -> Saved? { json.try_decode<Saved>(try tab.stored(:local, "game")) }
 
-test "a tab that's behind doesn't spend the last exhibition on a case that it isn't showing" {
+test "a tab that's behind doesn't spend the last exhibition on a case that it isn't showing"
+    with test_tabs {
   set_time_limit(120s)
   tab = open_tab("/")
   resume(tab, prodigy_ids, 0, "arranging")
@@ -53,7 +52,8 @@ fn make(tab: BrowserTab, move: Move) {
   }
 }
 
-test "each move changes the game that the tab is showing, and never another dancer's" {
+test "each move changes the game that the tab is showing, and never another dancer's"
+    with test_tabs {
   set_time_limit(120s)
   move = each(Move.all)
   var seen = saved_game(1, prodigy_ids[..if move == :put_in { 5 } else { 6 }], 0)
@@ -69,7 +69,7 @@ test "each move changes the game that the tab is showing, and never another danc
   }
 }
 
-test "a game that can't be saved goes on, and is saved once there's room" {
+test "a game that can't be saved goes on, and is saved once there's room" with test_tabs {
   set_time_limit(120s)
   tab = open_tab("/")
   resume(tab, prodigy_ids, 0, "arranging")
