@@ -13,19 +13,6 @@ one has been tried only in Chromium.
     stet test --thorough --scripts  # runs the tests, and needs Chromium
     slow/every-bequest.sh           # generates every life, in a few minutes
 
-## Questions for the owner
-
-- Should a guest who knew only part of a decade settle all of it? Today they do (see Decisions). The
-  note could instead stay a guess until someone who saw all three of its events has come.
-- Should each dancer keep her own save? There's one, so trying a friend's number ends the current
-  game, after a warning.
-- Should a save that can't be read be announced? The page just starts bequest 1, and keeps the old
-  text in storage as "game.unread".
-- Should a save that's edited to have an impossible first or second case be refused? The ending
-  scores that case as it stands. Refusing it would lose the whole game.
-- Should the crowd's remarks be text too? They're only painted, so a screen reader gets none of the
-  six, and with reduced motion just the third object's is shown.
-
 ## How to play
 
 1. Open each decade's box, read the tags, and note what you think really happened. Most objects
@@ -112,9 +99,11 @@ The drawings were judged by eye, as was the sense of the tags.
 - Three acquaintances come to the first exhibition, and two more to the second. All come back. Each
   gives one keepsake, whether or not they object.
 - In two decades, nothing among the sixty looks like the truth at face value, and only a keepsake does.
-- A decade has one theme. So a guest who lost touch in 1923 disputes only 1920–1923, but that settles
-  the player's note on the 1920s.
+- A guest who knew part of a decade settles all of it, since a decade has one theme. One who lost
+  touch in 1923 disputes only 1920–1923, but that settles the player's note on the 1920s.
 - Everyone starts with bequest number 1.
+- There's one saved game, with a warning before another dancer replaces it.
+- A hand-edited save with an impossible earlier case is scored as it stands.
 - A browser's tabs share one game. A move in a tab that has fallen behind only brings it up to date.
 
 ## The code
