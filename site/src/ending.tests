@@ -1,4 +1,4 @@
-import test_tabs { BrowserTab, css, open_tab, wait }
+import test_tabs { BoundingBox, BrowserTab, css, open_tab, wait }
 import ./playing { exhibit, just, prodigy, prodigy_ids, resume, teacher }
 
 with test_tabs
@@ -90,4 +90,44 @@ test "on a phone, the next game starts at the top, where the new dancer is named
   tab.press_in("Bequest number", "enter")
   expect tab.is_visible("Exhibition 1 of 3")
   expect tab.bounding_box(css(".masthead p")).y >= 0.0
+}
+
+fn row_of(decade: Int) -> Text { css(".chapters li:nth-child({decade + 1}) button") }
+
+// The browser scrolls by whole pixels, so an edge can be out by part of one.
+fn is_on_screen(box: BoundingBox, width: Int, height: Int) -> Bool {
+  box.x > -1.0
+    and box.y > -1.0
+    and box.x + box.width < F64(width + 1)
+    and box.y + box.height < F64(height + 1)
+}
+
+// The caption is painted inside the picture.
+fn shows_both(tab: BrowserTab, decade: Int, width: Int, height: Int) -> Bool {
+  (picture, row) = (tab.bounding_box(css("#gallery")), tab.bounding_box(row_of(decade)))
+  is_on_screen(picture, width, height)
+    and is_on_screen(row, width, height)
+    and not picture.overlaps(row)
+}
+
+const captions: List<Text> = [
+  "1910s: Defiance", "1920s: Fame", "1930s: Pain", "1940s: Teaching", "1950s: Defiance",
+  "1960s: Poverty", "1970s: Love", "1980s: Solitude",
+]
+
+test "on a phone and a laptop, each decade is on screen together with her shadow" {
+  set_time_limit(120s)
+  (width, height) = each((390, 800), (1280, 720))
+  tab = open_tab("/")
+  tab.set_frame_rate(1)
+  tab.resize(width, height)
+  resume(tab, prodigy_ids, 3, "opening")
+  tab.click("See who she was")
+  for decade, caption in captions {
+    tab.click(row_of(decade))
+    expect shows_both(tab, decade, width, height)
+    expect tab.name_of(css("#gallery")) == "Her shadow as she really was in the {caption}"
+  }
+
+  expect tab.texts(row_of(3))[0].ends_with("Taken for pain")
 }
