@@ -94,12 +94,11 @@ test "on a phone, the next game starts at the top, where the new dancer is named
 
 fn row_of(decade: Int) -> Text { css(".chapters li:nth-child({decade + 1}) button") }
 
-// The browser scrolls by whole pixels, so an edge can be out by part of one.
 fn is_on_screen(box: BoundingBox, width: Int, height: Int) -> Bool {
-  box.x > -1.0
-    and box.y > -1.0
-    and box.x + box.width < F64(width + 1)
-    and box.y + box.height < F64(height + 1)
+  box.x >= 0.0
+    and box.y >= 0.0
+    and box.x + box.width <= F64(width)
+    and box.y + box.height <= F64(height)
 }
 
 // The caption is painted inside the picture.
@@ -130,4 +129,90 @@ test "on a phone and a laptop, each decade is on screen together with her shadow
   }
 
   expect tab.texts(row_of(3))[0].ends_with("Taken for pain")
+}
+
+fn open_ending(width: Int, height: Int) -> BrowserTab {
+  tab = open_tab("/")
+  tab.set_frame_rate(1)
+  tab.resize(width, height)
+  resume(tab, prodigy_ids, 3, "finished")
+  tab
+}
+
+// Scrolls until only the top of a decade's row shows, and clicks that. Pointing at the row itself
+// would scroll it into view, which a person's finger doesn't.
+fn click_edge_of(tab: BrowserTab, decade: Int, height: Int) {
+  tab.scroll_by(css("body"), 0, tab.bounding_box(row_of(decade)).y - F64(height - 12))
+  (row, page) = (tab.bounding_box(row_of(decade)), tab.bounding_box(css("html")))
+  tab.point_at(css("html"), row.x + 40.0, row.y + 6.0 - page.y)
+  tab.pointer_down()
+  tab.pointer_up()
+}
+
+// Phones, tablets and laptops, including the shortest windows at the ends of each layout's widths.
+const roomy_screens: List<(Int, Int)> = [
+  (320, 481), (390, 800), (768, 1024), (900, 481), (901, 400), (1280, 720), (1600, 400),
+  (1600, 740),
+]
+
+// This life's 1970s are as long as any decade in the first 1,500 bequests.
+test "a decade that's chosen by its very edge, or by keyboard, is shown whole with her shadow" {
+  set_time_limit(120s)
+  (width, height) = each(roomy_screens)
+  tab = open_ending(width, height)
+  for decade in 0..8 {
+    click_edge_of(tab, decade, height)
+    expect shows_both(tab, decade, width, height)
+    expect tab.name_of(css("#gallery")).ends_with(captions[decade])
+  }
+
+  // On the way back up, the page is scrolled away from the focused row before each is chosen.
+  for decade in reverse 0..7 {
+    tab.press("shift+tab")
+    expect not tab.bounding_box(css(":focus")).overlaps(tab.bounding_box(css("#gallery")))
+    tab.scroll_by(css("body"), 0, 2000)
+    tab.press(if decade % 2 == 0 { "enter" } else { "space" })
+    expect shows_both(tab, decade, width, height)
+    expect tab.name_of(css("#gallery")).ends_with(captions[decade])
+  }
+}
+
+test "the ending opens with its verdict in view, clear of the picture" {
+  set_time_limit(120s)
+  (width, height) = each(roomy_screens)
+  tab = open_tab("/")
+  tab.set_frame_rate(1)
+  tab.resize(width, height)
+  resume(tab, prodigy_ids, 3, "opening")
+  tab.click("See who she was")
+  verdict = tab.bounding_box(css("#verdict"))
+  expect is_on_screen(verdict, width, height)
+  expect not verdict.overlaps(tab.bounding_box(css("#gallery")))
+}
+
+test "on a screen that's too short for both, each decade is shown whole and uncovered" {
+  set_time_limit(120s)
+  (width, height) = each((320, 256), (390, 300), (844, 390), (1280, 200))
+  tab = open_ending(width, height)
+  for decade in [7, 6, 5, 4, 3, 2, 1, 0, 6] {
+    tab.press_in(row_of(decade), "enter")
+    row = tab.bounding_box(row_of(decade))
+    expect is_on_screen(row, width, height) and not row.overlaps(tab.bounding_box(css("#gallery")))
+  }
+}
+
+test "the tour goes through every decade, and never scrolls the page" {
+  set_time_limit(120s)
+  (width, height) = each((390, 800), (1280, 720))
+  tab = open_ending(width, height)
+  tab.scroll_by(css("body"), 0, each(-2000.0, 2000.0))
+  rows = tab.bounding_box(css(".chapters"))
+  var shown = Set<Text>()
+  for _ in captions {
+    wait(3s)
+    shown.add(tab.name_of(css("#gallery")))
+    expect tab.bounding_box(css(".chapters")) == rows
+  }
+
+  expect shown.size == 8
 }
