@@ -88,6 +88,7 @@ The generator uses only the random functions that Stet keeps the same from one r
 Nothing that the page shows is proved. Page tests play whole games, and read back the story, the
 notes, the objections, the scores and some of the canvas's pixels, including each story's shadow.
 They also try double presses, a tab that has fallen behind, full storage, and where the focus goes.
+At the ending, they measure where the picture and each chosen decade are, on twelve sizes of screen.
 The drawings were judged by eye, as was the sense of the tags.
 
 ## Decisions where the brief is silent
@@ -101,6 +102,8 @@ The drawings were judged by eye, as was the sense of the tags.
 - In two decades, nothing among the sixty looks like the truth at face value, and only a keepsake does.
 - A guest who knew part of a decade settles all of it, since a decade has one theme. One who lost
   touch in 1923 disputes only 1920–1923, but that settles the player's note on the 1920s.
+- At the ending, the picture stays in view, and the decade that's chosen is scrolled clear of it. In
+  a window up to 900 pixels wide and 480 high, the picture scrolls away to leave room for the text.
 - Everyone starts with bequest number 1.
 - There's one saved game, with a warning before another dancer replaces it.
 - A hand-edited save with an impossible earlier case is scored as it stands.

@@ -61,3 +61,20 @@ main { display: grid; grid-template-columns: minmax(0, 9fr) minmax(0, 11fr); gap
 
 @media (max-height: 560px) { .pinned { position: static; } }
 @media (min-width: 901px) and (min-height: 740px) { .gallery { position: sticky; top: 12px; } }
+
+/* At the end, her shadow stays in view, beside or above whichever decade is being read. */
+.revealed .stage { display: contents; }
+.revealed #gallery { max-width: calc(var(--picture-height) * 4 / 3); margin-inline: auto; }
+
+@media (width > 900px) {
+  .revealed { --picture-height: 65vh; }
+
+  /* The picture holds its place even once the foot of the page pushes the rest of its column up. */
+  .revealed :is(.gallery, .picture) { position: sticky; top: 12px; z-index: 1; }
+}
+
+/* A screen that's any shorter needs all of its height for the text. */
+@media (width <= 900px) and (height > 30em) {
+  .revealed { --picture-height: min(45vh, 75vw); --covered: calc(var(--picture-height) + 12px); }
+  .revealed .picture { position: sticky; top: 0; z-index: 1; padding: 6px 0; background: var(--night); }
+}

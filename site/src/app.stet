@@ -26,7 +26,7 @@ view Page() {
         <button on.click={@is_starting_over = true}>"Another dancer"</button>
       </div>
     </header>
-    <main>
+    <main class.revealed={game.progress.phase == :finished}>
       <div class="gallery">
         <div class="stage" class.pinned={game.progress.phase == :arranging}>
           <Gallery/>

@@ -11,6 +11,7 @@ li { display: grid; margin: 0; }
 
 .chapters { display: grid; gap: 2px; }
 .chapter { display: grid; grid-template-columns: 76px 1fr 142px; align-items: center; gap: 2px 12px; padding: 8px 12px; border-radius: 6px; line-height: 1.25; text-align: left; white-space: normal; transition: background 0.4s; }
+.chapter { scroll-margin-block: calc(var(--covered, 0px) + 6px) 6px; }
 .chapter:is(:hover, [aria-pressed="true"]) { background: var(--baize); }
 .when b { display: block; color: var(--theme); }
 .outcome { color: #aed67c; font-size: 0.9rem; }

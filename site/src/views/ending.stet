@@ -53,6 +53,7 @@ pub view Ending(on.replay) {
             on.choose={
               @is_touring = false
               game.look_in(decade)
+              Window.scroll_into_view("chapter-{decade}")
             }
           />
         </li>
@@ -68,6 +69,7 @@ view Chapter(decade: Decade, on.choose) {
   events = game.life.events.filter(it => decade_of(it.year) == decade)
 
   <button
+    id="chapter-{decade}"
     class="plain chapter theme-{truth.name}"
     aria-pressed={game.open_box == decade}
     on.click={on.choose()}

@@ -51,7 +51,7 @@ live description = match game.reading {
 
 pub view Gallery() {
   // A click on the pile is a shortcut for the buttons below it, which the keyboard can reach.
-  <div role="presentation" on.click={take_from_pile(event)}>
+  <div class="picture" role="presentation" on.click={take_from_pile(event)}>
     <canvas
       id="gallery"
       role="img"
