@@ -1,4 +1,4 @@
-import test_tabs { css, open_tab }
+import test_tabs { css, open_tab, role }
 import ./playing { exhibit, fill_case, pick, prodigy, prodigy_ids, resume, teacher }
 
 with test_tabs
@@ -72,4 +72,25 @@ test "all five come back to the last opening, object again, and bring nothing" {
     "1910–1919: Defiance, not Fame",
   ]
   expect tab.count(css(".approval")) == 2 and tab.count(css(".gift")) == 0
+}
+
+const prodigy_remarks: List<Text> = [
+  "Medal, 1919: They don't give those to just anyone.",
+  "Stained shoes, 1922: Worn out with encores.",
+  "X-ray, 1933: Ooh, I can't look.",
+  "Pill bottle, 1941: She must have been in agony.",
+  "Red flag, 1956: Up the revolution!",
+  "Empty purse, 1960: Not a penny in it.",
+]
+
+test "all six remarks are written out after the guests, with or without motion" {
+  set_time_limit(120s)
+  tab = open_tab("/")
+  tab.set_reduced_motion(each(false, true))
+  resume(tab, prodigy_ids, 0, "arranging")
+  tab.click("Open the doors")
+  expect tab.texts(css(".overheard li")) == prodigy_remarks
+  expect tab.texts(role(:heading)).last() == "Overheard"
+  tab.click("Back to the storeroom")
+  expect not tab.is_visible("Overheard") and tab.count(css(".overheard li")) == 0
 }
