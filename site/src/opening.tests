@@ -1,5 +1,9 @@
+import random
 import test_tabs { css, open_tab, role }
+import ./lives/generator { generate }
 import ./playing { exhibit, fill_case, pick, prodigy, prodigy_ids, resume, teacher }
+import ./words/remarks { remark }
+import ./rules/life
 
 with test_tabs
 
@@ -93,4 +97,58 @@ test "all six remarks are written out after the guests, with or without motion" 
   expect tab.texts(role(:heading)).last() == "Overheard"
   tab.click("Back to the storeroom")
   expect not tab.is_visible("Overheard") and tab.count(css(".overheard li")) == 0
+}
+
+test "remarks are listed oldest first, and say when an object doesn't fit" {
+  set_time_limit(120s)
+  tab = open_tab("/")
+  fill_case(tab, [
+    "Empty purse, 1960",
+    "Pill bottle, 1941",
+    "X-ray, 1933",
+    "Stained shoes, 1922",
+    "Medal, 1919",
+    "Red flag, 1916",
+  ])
+  tab.click("Open the doors")
+  expect tab.texts(css(".placard h2")) == ["Visitors see The Prodigy"]
+  expect tab.texts(css(".overheard li"))
+    == ["Red flag, 1916: That must be in here by mistake."]
+      + prodigy_remarks.filter(it => not it.contains("1956"))
+}
+
+test "at every opening, each object has its remark, by year and then by its place in the case" {
+  set_time_limit(120s)
+  held = each(1..=3)
+  tab = open_tab("/")
+  tab.set_frame_rate(1)
+  var rng = random.new(held), ties = 0
+  for _ in 0..4 {
+    bequest = 1 + rng.below(99_999)
+    lived = generate(bequest)
+    owned = List.filled_by([60, 63, 65][held - 1], id => id)
+    ids = rng.sample(owned, 6)
+    reading = lived.reading_of(ids.map(id => life.ObjectId(id)))
+    var expected = List<Text>()
+    for year in 1910..=1989 {
+      dated = ids.filter(id => lived.year_of(id) == year)
+      if dated.size > 1 { ties += 1 }
+      for id in dated {
+        expected.push("{lived.name_of(id)}: {remark(lived.exhibit(id), reading)}")
+      }
+    }
+
+    resume(tab, ids, held, "opening", bequest: bequest)
+    expect tab.texts(css(".overheard li")) == expected
+  }
+
+  expect ties > 0
+}
+
+test "nothing is overheard before the doors open, or at the ending" {
+  set_time_limit(120s)
+  (held, phase) = each((0, "arranging"), (3, "opening"), (3, "finished"))
+  tab = open_tab("/")
+  resume(tab, prodigy_ids, held, phase)
+  expect tab.is_visible("Overheard") == (phase == "opening")
 }

@@ -1,5 +1,5 @@
-// Steps for page tests, which all play the first bequest. That life's decades were really about
-// defiance, fame, pain, teaching, defiance, poverty, love and solitude.
+// Steps for page tests, which play the first bequest unless told otherwise. That life's decades
+// were really about defiance, fame, pain, teaching, defiance, poverty, love and solitude.
 import json
 import test_tabs { BrowserTab, css }
 
@@ -66,9 +66,9 @@ pub fn exhibit(tab: BrowserTab, names: [Text]) {
 }
 
 // Loads a saved game in which the objects with these ids have been exhibited this many times.
-pub fn resume(tab: BrowserTab, ids: List<Int>, times: Size, phase: Str) {
+pub fn resume(tab: BrowserTab, ids: List<Int>, times: Size, phase: Str, bequest: Int = 1) {
   (shown, exhibitions) = (json.encode(ids), json.encode(List.filled(times, ids)))
   curation = "\"shown\":{shown},\"exhibitions\":{exhibitions},\"phase\":\"{phase}\""
-  tab.store(:local, "game", `{"curation":{` + curation + `}}`)
+  tab.store(:local, "game", `{"bequest":` + "{bequest}" + `,"curation":{` + curation + `}}`)
   tab.reload()
 }

@@ -1,5 +1,6 @@
 import ../rules/themes { Theme }
 import ../rules/visitors { Belief }
+import ../rules/years { decades }
 
 // The crowd only hints at a theme, so its cues aren't those of the speeches.
 table hints(theme: Theme) -> Str {
@@ -20,5 +21,15 @@ test "a remark hints at what visitors believe if the object can mean that, and a
   for other in Theme.all {
     is_hinted = hints(other).split_text(", ").any(hint => said.contains(hint))
     expect is_hinted == (other == theme and [kind.face, kind.stretch].has(theme))
+  }
+}
+
+test "a remark goes by what visitors believe about the object's own decade" {
+  (decade, other) = (each(decades), each(Theme.all))
+  var beliefs = List.filled(8, Belief { theme: other, basis: :gap })
+  beliefs[decade] = Belief { theme: :fame, basis: :evidence }
+  for year in 1910 + 10 * decade..1920 + 10 * decade {
+    expect remark(Exhibit { kind: :slippers, year }, Reading { story: :star, beliefs })
+      == "Worn out with encores."
   }
 }
