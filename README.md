@@ -19,7 +19,8 @@ one has been tried only in Chromium.
    look like something that they weren't.
 2. Click six objects to put them in the case, and click one again to take it out. The shadow and
    the story under it follow each choice. What the story can't explain is left lying beside her.
-3. Open the doors. People who knew her object to what's wrong, and give you keepsakes.
+3. Open the doors. People who knew her object to what's wrong, and give you keepsakes. The crowd's
+   remarks say what each object was taken to mean.
 4. The third case stays for good. You then see how many of her eight decades it gets right, and the
    life that she really had.
 
@@ -60,6 +61,13 @@ Their words are only tested. Every testimony and recollection is set against eve
 to bring up the mistake, then the truth, and no other theme. The visitors' 64 sentences are checked
 for their theme and decade, and the crowd's 64 remarks for their theme. These tests go by lists of
 cue words. They catch a stray "not" in a visitor's sentence or a recollection, and nowhere else.
+
+**The written remarks are about the six objects in the case, and agree with what visitors believe.**
+They're listed under "Overheard" on opening nights. It's proved that sorting the case for that list
+keeps each object once, oldest first, with those of one year in the case's order. That a remark fits
+the belief about its object's decade is only tested, for every kind and theme, and the list is read
+back from the page for drawn cases. The painted bubbles get their words from the same function, but
+no test can read them.
 
 **Six objects, and three exhibitions.** It's proved that the case never holds more than six objects,
 one object twice, or a keepsake before its giver has come, and that any other object goes in while

@@ -58,6 +58,24 @@ pub fn Life.exhibit(self, id: ObjectId) -> Exhibit {
   Exhibit { kind: @objects[id].kind, year: @year_of(id) }
 }
 
+pub fn Life.oldest_first(self, shown: [ObjectId]) -> List<ObjectId> {
+  claim is_permutation(result, shown)
+  claim every i in 1..result.size { @year_of(result[i - 1]) <= @year_of(result[i]) }
+
+  // Objects of one year stay in the order that they stand in the case.
+  claim every later in 0..result.size {
+    every earlier in 0..later {
+      if @year_of(result[earlier]) == @year_of(result[later]) {
+        any j in 0..shown.size {
+          shown[j] == result[later] and any i in 0..j { shown[i] == result[earlier] }
+        }
+      }
+    }
+  }
+
+  shown.sorted_by(id => @year_of(id))
+}
+
 pub fn Life.reading_of(self, shown: [ObjectId]) -> Reading {
   // Visitors see every object in the case, as its own kind and with its own event's date.
   claim result == visitors.infer(shown.map(id => Exhibit {

@@ -14,6 +14,12 @@ ul { display: grid; gap: 8px; margin: 0; padding: 0; }
 .gift { display: grid; flex: none; justify-items: center; width: 140px; padding: 6px; border-radius: 6px; background: var(--baize); font-size: 0.9rem; text-align: center; }
 .gift :global(canvas) { width: 60px; }
 
+.overheard { display: grid; gap: 6px; padding: 0 14px; }
+.overheard h3 { color: var(--lamplight); font-size: 1.2rem; }
+.overheard ul { gap: 4px; }
+.overheard li { display: block; margin: 0; color: var(--muted-foreground); }
+.overheard q { color: var(--foreground); }
+
 @media (prefers-reduced-motion: no-preference) {
   .guest { animation: arrive 0.5s backwards; }
   .guest:nth-child(2) { animation-delay: 0.3s; }

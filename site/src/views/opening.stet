@@ -3,6 +3,7 @@ import ../game
 import ../rules/curation { exhibition_count, guests_by }
 import ../rules/life { AcquaintanceId, ObjectId, keepsake_of }
 import ../rules/objections
+import ../words/remarks { remark }
 import ../words/replies
 import ./pictures { CameoPicture, ObjectPicture }
 
@@ -21,6 +22,7 @@ pub view Opening() {
       for id in returning..game.progress.guest_count() { <Guest id={id} is_new={true}/> }
       for id in 0..returning { <Guest id={id} is_new={false}/> }
     </ul>
+    <Overheard/>
     <button class="primary" on.click={leave()}>
       if held < exhibition_count { "Back to the storeroom" } else { "See who she was" }
     </button>
@@ -68,4 +70,18 @@ view Gift(id: ObjectId) {
     <ObjectPicture kind={game.life.objects[id].kind}/>
     <b>{game.life.name_of(id)}</b>
   </div>
+}
+
+// The crowd's remarks, which the gallery paints in bubbles, one at a time.
+view Overheard() {
+  reading = game.reading else return
+
+  <section class="overheard" aria-labelledby="overheard">
+    <h3 id="overheard">"Overheard"</h3>
+    <ul>
+      for id in game.life.oldest_first(game.progress.shown) {
+        <li>"{game.life.name_of(id)}: " <q>{remark(game.life.exhibit(id), reading)}</q></li>
+      }
+    </ul>
+  </section>
 }
