@@ -1,5 +1,5 @@
-import test_tabs { BoundingBox, BrowserTab, css, open_tab, wait }
-import ./playing { exhibit, just, prodigy, prodigy_ids, resume, teacher }
+import test_tabs { BrowserTab, css, open_tab, wait }
+import ./playing { exhibit, is_on_screen, just, prodigy, prodigy_ids, resume, teacher }
 
 with test_tabs
 
@@ -93,13 +93,6 @@ test "on a phone, the next game starts at the top, where the new dancer is named
 }
 
 fn row_of(decade: Int) -> Text { css(".chapters li:nth-child({decade + 1}) button") }
-
-fn is_on_screen(box: BoundingBox, width: Int, height: Int) -> Bool {
-  box.x >= 0.0
-    and box.y >= 0.0
-    and box.x + box.width <= F64(width)
-    and box.y + box.height <= F64(height)
-}
 
 // The caption is painted inside the picture.
 fn shows_both(tab: BrowserTab, decade: Int, width: Int, height: Int) -> Bool {

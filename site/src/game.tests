@@ -1,6 +1,6 @@
 // A tab that was frozen, or is a moment behind, shows a game that another tab has moved on from.
 import test_tabs { BrowserTab, css, open_tab }
-import ./playing { prodigy_ids, resume }
+import ./playing { Move, make, prodigy_ids, resume }
 
 fn saved_game(number: BequestNumber, ids: [Int], held: Size) -> Saved {
   var played = Curation()
@@ -34,22 +34,6 @@ test "a tab that's behind doesn't spend the last exhibition on a case that it is
   expect tab.texts(css(".round")) == ["Exhibition 3 of 3"]
   tab.click("Open the doors")
   expect tab.is_visible("Opening night")
-}
-
-type Move = put_in | take_out | open | close | guess | start
-
-fn make(tab: BrowserTab, move: Move) {
-  match move {
-    :put_in => tab.click(css(".object b", text: "Scissors, 1910"))
-    :take_out => tab.click("Take out Medal, 1919")
-    :open => tab.click("Open the doors")
-    :close => tab.click("Back to the storeroom")
-    :guess => tab.type(css("select"), "Fame")
-    :start => {
-      tab.click("Another dancer")
-      tab.press_in("Bequest number", "enter")
-    }
-  }
 }
 
 test "each move changes the game that the tab is showing, and never another dancer's"

@@ -1,7 +1,7 @@
 // Steps for page tests, which play the first bequest unless told otherwise. That life's decades
 // were really about defiance, fame, pain, teaching, defiance, poverty, love and solitude.
 import json
-import test_tabs { BrowserTab, css }
+import test_tabs { BoundingBox, BrowserTab, css }
 
 // The Prodigy explains all of these but the flag. It's wrong about the 1910s, 1940s and 1970s.
 pub const prodigy: List<Text> = [
@@ -71,4 +71,27 @@ pub fn resume(tab: BrowserTab, ids: List<Int>, times: Size, phase: Str, bequest:
   curation = "\"shown\":{shown},\"exhibitions\":{exhibitions},\"phase\":\"{phase}\""
   tab.store(:local, "game", `{"bequest":` + "{bequest}" + `,"curation":{` + curation + `}}`)
   tab.reload()
+}
+
+pub type Move = put_in | take_out | open | close | guess | start
+
+pub fn make(tab: BrowserTab, move: Move) {
+  match move {
+    :put_in => tab.click(css(".object b", text: "Scissors, 1910"))
+    :take_out => tab.click("Take out Medal, 1919")
+    :open => tab.click("Open the doors")
+    :close => tab.click("Back to the storeroom")
+    :guess => tab.type(css("select"), "Fame")
+    :start => {
+      tab.click("Another dancer")
+      tab.press_in("Bequest number", "enter")
+    }
+  }
+}
+
+pub fn is_on_screen(box: BoundingBox, width: Int, height: Int) -> Bool {
+  box.x >= 0.0
+    and box.y >= 0.0
+    and box.x + box.width <= F64(width)
+    and box.y + box.height <= F64(height)
 }
