@@ -80,6 +80,10 @@ its earlier exhibitions are checked only for having six objects.
 **The score is the number of decades that visitors get right.** That's proved, from 0 to 8. The
 ending's score and verdict are tested at each of the nine.
 
+**A game that can be read is never called lost, and one that can't is never replaced in silence.**
+That's only tested: with ten unreadable saves and five readable ones, with storage full, and with
+each move from a tab that hasn't heard of the damage.
+
 **Every life can be done justice.** The generator searches each life for a case that gets all eight
 decades right, and throws it away if it finds none, so this is checked whenever a life is made. It's
 proved that no life skips that check, that what the search finds is six different objects that do
@@ -114,6 +118,11 @@ The drawings were judged by eye, as was the sense of the tags.
   a window up to 900 pixels wide and 480 high, the picture scrolls away to leave room for the text.
 - Everyone starts with bequest number 1.
 - There's one saved game, with a warning before another dancer replaces it.
+- A save that can't be read gives bequest 1, with a notice that stays until it's dismissed or a move
+  is made. The first move replaces the save, and keeps its text in storage as "game.unread". Until
+  then a reload shows the notice again, even if it was dismissed. Opening a box isn't a move.
+- If the save is damaged while a tab has its game open, that tab keeps the game, and its notice says
+  so in place of "this is a new one". A move that discovers the damage only brings up the notice.
 - A hand-edited save with an impossible earlier case is scored as it stands.
 - A browser's tabs share one game. A move in a tab that has fallen behind only brings it up to date.
 
@@ -125,4 +134,5 @@ game.stet has the state. A saved game holds only the bequest's number, and not i
 
 The page uses Stet's look, tabs, dialogs, toasts and data table. It leaves extra/sortable, because
 the order of the case means nothing and a click is all that's needed, and tooltips, because the tags
-have to be readable side by side and on a touch screen.
+have to be readable side by side and on a touch screen. The notice of a lost game isn't a toast,
+because one that stays covers the handbook's Close button on a phone.

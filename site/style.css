@@ -25,6 +25,9 @@ h1, h2, h3 { font-weight: 400; letter-spacing: 0; }
 main { display: grid; grid-template-columns: minmax(0, 9fr) minmax(0, 11fr); gap: 24px; align-items: start; }
 .gallery, .stage { display: grid; gap: 12px; }
 
+/* The focus stays clear of the notice about a lost game. */
+:where(html:has(.loss p)) { scroll-padding-top: 80px; }
+
 /* Each theme has one color, wherever it's named. */
 .theme-fame { --theme: #f2c75c; }
 .theme-love { --theme: #f5a3bd; }

@@ -6,6 +6,7 @@ import ./views/case { Case }
 import ./views/ending { Ending }
 import ./views/gallery { Gallery }
 import ./views/handbook { Handbook }
+import ./views/loss { LossNotice }
 import ./views/opening { Opening }
 import ./views/placard { Placard }
 import ./views/storeroom { Storeroom }
@@ -26,6 +27,7 @@ view Page() {
         <button on.click={@is_starting_over = true}>"Another dancer"</button>
       </div>
     </header>
+    <LossNotice/>
     <main class.revealed={game.progress.phase == :finished}>
       <div class="gallery">
         <div class="stage" class.pinned={game.progress.phase == :arranging}>

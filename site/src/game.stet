@@ -23,7 +23,9 @@ data Saved {
 
 Saved is Json
 
-live saved = storage.slot("game", Saved {})
+const save_key = "game"
+
+live saved = storage.slot(save_key, Saved {})
 
 pub live bequest = @saved.value.bequest
 pub live life = generate(@bequest)
@@ -50,10 +52,33 @@ pub var open_box: Decade = 0
 
 pub fn look_in(decade: Decade) { @open_box = decade }
 
+// What the player is being told about a saved game that can't be read.
+pub var loss_notice: Text? = none
+
+// A tab that has already read a game keeps it if the save is damaged later.
+task announce_loss {
+  restart on @saved.is_unreadable
+
+  @loss_notice = if not @saved.is_unreadable {
+    none
+  } else if @saved.found is none {
+    "Your saved game couldn't be read, so this is a new one."
+  } else {
+    "Your saved game couldn't be read, so this tab is going on with the one that it had."
+  }
+}
+
+pub fn dismiss_loss() { @loss_notice = none }
+
 // Every move goes through here. If this tab hasn't heard of another's latest moves, it only catches
 // up, since the player chose this one for a different game.
 fn play(move: pure fn(edit Saved)) {
-  seen = @saved.value
+  (seen, was_unreadable) = (@saved.value, @saved.is_unreadable)
+  @saved.read_again()
+
+  // The player has to see the notice before a move can replace the save.
+  if @saved.is_unreadable and not was_unreadable { return }
+
   was_played = @saved.change(newest => {
     if newest != seen { return false }
     move(edit newest)
@@ -62,7 +87,17 @@ fn play(move: pure fn(edit Saved)) {
 
   if not was_played {
     toasts.show("This game has moved on in another tab, so have another look.")
+  } else if was_unreadable {
+    dismiss_loss()
+    replace_unreadable()
   }
+}
+
+// The slot does this by itself, unless the move changed nothing, as when bequest 1 is chosen again.
+fn replace_unreadable() {
+  if not @saved.is_unreadable or @saved.has_failed { return }
+  is_kept = Storage.set(:local, "{save_key}.unread", Storage.get(:local, save_key))
+  if is_kept { _ = Storage.set(:local, save_key, json.encode(@saved.value)) }
 }
 
 pub fn put_in(id: ObjectId) {
