@@ -60,7 +60,9 @@ stayed in touch into the next decade is proved to have known her at its first ev
 Their words are only tested. Every testimony and recollection is set against every mistake, and has
 to bring up the mistake, then the truth, and no other theme. The visitors' 64 sentences are checked
 for their theme and decade, and the crowd's 64 remarks for their theme. These tests go by lists of
-cue words. They catch a stray "not" in a visitor's sentence or a recollection, and nowhere else.
+cue words. Every negative that's meant is listed too, so a "not", "never" or the like that's added
+to or dropped from any sentence, remark, scoff, testimony, recollection or approval fails a test.
+Other ways of reversing a line, such as "weak" for "strong", can still get past them.
 
 **The written remarks are about the six objects in the case, and agree with what visitors believe.**
 They're listed under "Overheard" on opening nights. It's proved that sorting the case for that list

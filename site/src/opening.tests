@@ -28,7 +28,8 @@ test "guests dispute only their own years, and their gifts can be shown next tim
   // The 1910s are wrong too, but nobody who's here knew her then.
   expect tab.texts(css(".objection"))
     == ["1940–1948: Teaching, not Pain", "1970–1979: Love, not Solitude"]
-  expect tab.has_text(css(".guest:first-child q"), "strong as a horse. She was in that classroom")
+  expect tab.texts(css(".guest q"))[0]
+    .starts_with("An invalid? She was as strong as a horse. She was in that classroom")
   expect tab.count(css(".approval")) == 1
   expect tab.texts(css(".gift b")) == ["Metronome, 1948", "Scissors, 1958", "Ring, 1978"]
 

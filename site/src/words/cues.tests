@@ -27,20 +27,3 @@ fn first_cue(words: Str, theme: Theme) -> Int? {
 }
 
 expect themes_in("An invalid? She was in love, and never saw a hospital.") == [:hurt, :love]
-
-const meant_negatives: List<Text> = [
-  "could not go home",
-  "couldn't pay",
-  "never missed",
-  "couldn't open a paper",
-  "hadn't the price",
-]
-
-// Whether a speech has some other negative, which could reverse its cue.
-pub fn is_negated(speech: Str) -> Bool {
-  var words = " {speech.lower_ascii()}"
-  for meant in meant_negatives { words = words.replace(meant, "") }
-  words.contains(" not ") or words.contains("n't ") or words.contains(" never ")
-}
-
-expect is_negated("She was not a cherished child.") and not is_negated("She never missed a class.")

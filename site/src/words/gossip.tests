@@ -1,5 +1,6 @@
 import ../rules/years { decades }
-import ./cues { is_negated, themes_in }
+import ./cues { themes_in }
+import ./negatives { is_negated }
 
 // The words that would place a sentence in each decade.
 const date_words: List<List<Text>> = [

@@ -6,7 +6,8 @@ import ../lives/prime
 import ../rules/life { acquaintance_count }
 import ../rules/visitors { Belief, Reading }
 import ../rules/years { Span }
-import ./cues { is_negated, themes_in }
+import ./cues { themes_in }
+import ./negatives { is_negated }
 
 const twenties = Span { from: 1920, to: 1929 }
 const early_thirties = Span { from: 1930, to: 1933 }
