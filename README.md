@@ -96,8 +96,9 @@ numbers.
 **A bequest's number always gives the same life.** Saved games and friends rely on this, and it's
 only tested. lives/bequests.tests has fingerprints of 300 lives, and a page test loads an old save
 of number 99,999 in the browser. Adding a chapter, or changing the generator or the visitors' rules,
-changes lives. If the fingerprint of their facts fails, undo the change, or keep it to new numbers.
-The generator uses only the random functions that Stet keeps the same from one release to the next.
+changes lives. The fingerprint of their facts, which include each guest's exact years, must never
+change. If it fails, undo the change, or keep it to new numbers. The generator uses only the random
+functions that Stet keeps the same from one release to the next.
 
 Nothing that the page shows is proved. Page tests play whole games, and read back the story, the
 notes, the objections, the scores and some of the canvas's pixels, including each story's shadow.

@@ -153,3 +153,11 @@ test "nothing is overheard before the doors open, or at the ending" {
   resume(tab, prodigy_ids, held, phase)
   expect tab.is_visible("Overheard") == (phase == "opening")
 }
+
+test "in bequest 76, Minette knew her until 1932" {
+  set_time_limit(120s)
+  tab = open_tab("/")
+  resume(tab, [0, 1, 2, 3, 4, 5], 2, "opening", bequest: 76)
+  expect tab.texts(css(".guest h3", showing: "Minette"))
+    == ["Minette, her dresser knew her 1920–1932"]
+}

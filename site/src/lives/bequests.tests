@@ -4,7 +4,6 @@
 import codec
 import sha256
 import ../rules/life { Life }
-import ../rules/years { decade_of }
 import ./childhood
 import ./generator { generate }
 import ./later
@@ -14,7 +13,8 @@ fn guests_of(lived: Life) -> List<Text> {
   lived.acquaintances.map(person => "{person.name} {person.knew.label()}")
 }
 
-// All that decides how a game goes. Objects are in order, since a save refers to them by position.
+// All that decides how a game goes, and the guests' years, which friends compare. Objects are in
+// order, since a save refers to them by position.
 fn facts_of(lived: Life) -> List<Text> {
   dancer = lived.dancer
   lived.truth.map(theme => "{theme.name}")
@@ -22,18 +22,15 @@ fn facts_of(lived: Life) -> List<Text> {
     + lived.objects.map(
       it => "{it.kind.name} {it.kind.face.name} {it.kind.stretch.name} {it.event}"
     )
-    + lived.acquaintances.map(
-      it => "{it.name} {decade_of(it.knew.from)} {decade_of(it.knew.to)} {it.knew_best}"
-    )
+    + lived.acquaintances.map(it => "{it.name} {it.knew.from} {it.knew.to} {it.knew_best}")
     + ["{dancer.name} {dancer.home} {dancer.born} {dancer.died}"]
 }
 
-// All that's only read. The rules go by a guest's decades, so their exact years are here.
+// All that's only read.
 fn words_of(lived: Life) -> List<Text> {
   lived.events.map(event => event.account)
     + lived.objects.map(object => "{object.kind.noun} {object.tag}")
     + lived.acquaintances.map(person => "{person.is_man} {person.relation} {person.testimony}")
-    + guests_of(lived)
 }
 
 fn fingerprint(lines: [Text]) -> Text { codec.hex(sha256.sha256(lines.join("\n"))[..8]) }
@@ -63,8 +60,8 @@ test "the first 200 bequests, and 100 more up to the last, give the lives that t
   expect Set.of(guests.map(person => person.knew_best)).size == 8
 
   // If this changes, so do people's saved games. Give new material new numbers instead.
-  expect fingerprint(lives.flat_map(facts_of)) == "f84b5b73a821aeb9"
+  expect fingerprint(lives.flat_map(facts_of)) == "3bf48dd288f3c9c9"
 
   // This one may be recorded again after a correction, if the player would conclude the same.
-  expect fingerprint(lives.flat_map(words_of)) == "833bd4b83ef8e729"
+  expect fingerprint(lives.flat_map(words_of)) == "2343834c5d745614"
 }
