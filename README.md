@@ -20,13 +20,33 @@ one has been tried only in Chromium.
 2. Click six objects to put them in the case, and click one again to take it out. The shadow and
    the story under it follow each choice. What the story can't explain is left lying beside her.
 3. Open the doors. People who knew her object to what's wrong, and give you keepsakes. The crowd's
-   remarks say what each object was taken to mean.
+   remarks say what each object was taken to mean. At the first two openings, each guest with no
+   objection signs the visitors' book, and in the storeroom you can spend signatures on hints.
 4. The third case stays for good. You then see how many of her eight decades it gets right, and the
-   life that she really had.
+   life that she really had. If it missed any, "What might have been" shows the nearest just case.
 
 "How visitors think" lists the eight stories. The knack is to find one that's about half true, give
 it just enough evidence to win, and spend the rest of the case on exceptions. "Another dancer" makes
 a new life from a number, which a friend can play too. The game is saved in the browser.
+
+## Hints
+
+A *just case* is any six objects from which visitors get all eight decades right. The *nearest*,
+of those that the museum can show now, is the fewest swaps from yours. A tie goes to the one with
+the most objects whose face value is their decade's truth. If that's a tie too, each is listed in
+the boxes' order, and it goes to the one whose object comes first where they first differ.
+
+| Question | Signatures | Answer |
+|-|-|-|
+| What were these years about? | 1 | The open box's theme, which settles your note |
+| Which story? | 2 | The nearest just case's story, and how many swaps away it is |
+| What should I change? | 3 | The first object that has to go, and the first that's missing |
+
+The first can't be asked about a decade that a guest or a hint has settled. The other two need a
+full case, and each can be asked once about the same six until the next opening. For a just case
+they say "Change nothing.", at full price. If the museum has no just case yet they say so, which is
+free, and closes both until the next opening. Asking is a move, and another dancer starts with no
+signatures or hints. An older save has the signatures that its exhibitions would have earned.
 
 ## The rules, and how each is kept
 
