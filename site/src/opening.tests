@@ -161,3 +161,15 @@ test "in bequest 76, Minette knew her until 1932" {
   expect tab.texts(css(".guest h3", showing: "Minette"))
     == ["Minette, her dresser knew her 1920–1932"]
 }
+
+test "a guest with no objection signs at the first two openings, and nobody does at the third" {
+  set_time_limit(120s)
+  tab = open_tab("/")
+  signers: List<List<Text>> = [["Harriet"], ["Minette", "Harriet"], []]
+  for before, names in signers {
+    resume(tab, prodigy_ids, before, "arranging")
+    tab.click("Open the doors")
+    expect tab.texts(css(".guest:has(.signature) h3 b")) == names
+    expect tab.texts(css(".signature")) == List.filled(names.size, "Signs the visitors' book")
+  }
+}

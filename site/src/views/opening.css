@@ -10,6 +10,7 @@ ul { display: grid; gap: 8px; margin: 0; padding: 0; }
 .guest { display: flex; align-items: center; gap: 8px 16px; margin: 0; padding: 10px 14px; border-radius: 8px; background: #2b1d1c; }
 .guest > :global(canvas) { flex: none; width: 70px; }
 .speech { display: grid; flex: 1; gap: 3px; }
+.signature { color: var(--lamplight); }
 
 .gift { display: grid; flex: none; justify-items: center; width: 140px; padding: 6px; border-radius: 6px; background: var(--baize); font-size: 0.9rem; text-align: center; }
 .gift :global(canvas) { width: 60px; }

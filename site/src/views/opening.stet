@@ -3,6 +3,7 @@ import ../game
 import ../rules/curation { exhibition_count, guests_by }
 import ../rules/life { AcquaintanceId, ObjectId, keepsake_of }
 import ../rules/objections
+import ../rules/signatures { signs }
 import ../words/remarks { remark }
 import ../words/replies
 import ./pictures { CameoPicture, ObjectPicture }
@@ -58,6 +59,9 @@ view Guest(id: AcquaintanceId, is_new: Bool) {
       if raised.is_empty() {
         <q>{replies.approvals[id]}</q>
         <p class="approval">"No objection"</p>
+      }
+      if signs(game.life, id, game.progress.exhibitions.size, game.progress.shown) {
+        <p class="signature">"Signs the visitors' book"</p>
       }
     </div>
     if is_new { <Gift id={keepsake_of(id)}/> }
