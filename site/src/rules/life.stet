@@ -58,6 +58,14 @@ pub fn Life.exhibit(self, id: ObjectId) -> Exhibit {
   Exhibit { kind: @objects[id].kind, year: @year_of(id) }
 }
 
+// Objects lie in the boxes in the order of this number: oldest first, and then by their ids.
+pub fn Life.place_of(self, id: ObjectId) -> Int { @year_of(id) * object_count + id }
+
+// Whether an object's face value is the truth about its decade.
+pub fn Life.is_honest(self, id: ObjectId) -> Bool {
+  @objects[id].kind.face == @truth[decade_of(@year_of(id))]
+}
+
 pub fn Life.oldest_first(self, shown: [ObjectId]) -> List<ObjectId> {
   claim is_permutation(result, shown)
   claim every i in 1..result.size { @year_of(result[i - 1]) <= @year_of(result[i]) }

@@ -1,0 +1,72 @@
+import random
+import ../lives/generator { generate }
+import ./solution { find_just_case }
+
+// A game in which these objects are in the case, after this many exhibitions.
+fn arranged(ids: [ObjectId], held: Size) -> Curation {
+  var progress = Curation()
+  for id in 0..6 { _ = progress.put_in(id) }
+  for _ in 0..held {
+    progress.open()
+    progress.close()
+  }
+
+  for id in 0..6 { progress.take_out(id) }
+  for id in ids { _ = progress.put_in(id) }
+  progress
+}
+
+test "the Prodigy case has no just case near it or far, until the last keepsakes come" {
+  (lived, prodigy) = (generate(1), [53, 48, 30, 35, 17, 36].map(id => ObjectId(id)))
+  expect nearest_just_case(lived, arranged(prodigy, each(0, 1))) is none
+  nearest = nearest_just_case(lived, arranged(prodigy, 2)) else []
+  expect nearest.map(id => lived.name_of(id)) == [
+    "Mask, 1919", "Tiara, 1927", "Metronome, 1948", "Red flag, 1956", "Empty purse, 1960",
+    "Scent bottle, 1972",
+  ]
+}
+
+// The model tries every six of the objects, which are given in the boxes' order.
+fn plain_nearest(lived: Life, objects: [ObjectId], shown: [ObjectId]) -> List<ObjectId>? {
+  just = selections(objects, 6)
+    .filter(six => lived.reading_of(six).beliefs.map(belief => belief.theme) == lived.truth)
+  fewest = try just.map(six => shown.count(id => not six.has(id))).min()
+  near = just.filter(six => shown.count(id => not six.has(id)) == fewest)
+  most = try near.map(six => count_honest(lived, six)).max()
+  near
+    .filter(six => count_honest(lived, six) == most)
+    .min_by(six => six.map(id => objects.find(id) else panic("it came from there")))
+}
+
+fn count_honest(lived: Life, six: [ObjectId]) -> Int {
+  six.count(id => lived.objects[id].kind.face == lived.truth[lived.year_of(id) / 10 - 191])
+}
+
+fn selections(objects: [ObjectId], size: Int) -> List<List<ObjectId>> {
+  if size == 0 { return [[]] }
+  if objects.size < size { return [] }
+  selections(objects[1..], size - 1).map(rest => [objects[0]] + rest)
+    + selections(objects[1..], size)
+}
+
+test "in a small museum, the search agrees with trying every six" {
+  set_time_limit(120s)
+  var rng = random.new(1), distances = Set<Int?>()
+  for _ in 0..150 {
+    lived = generate(1 + rng.below(99_999))
+    whole = decades.map(decade => arranged([], 2).box(lived, decade))
+    all = whole.flat_map(box => box)
+
+    // Few museums this small would have a just case, so most of one is put in.
+    planted = rng.sample(find_just_case(lived) else [], 5 + rng.below(2))
+    kept = planted + rng.sample(all, 11)
+    objects = all.filter(id => kept.has(id))
+    shown = rng.sample(objects, 6)
+    boxes = whole.map(box => box.filter(id => kept.has(id)))
+    expected = plain_nearest(lived, objects, shown)
+    expect nearest_in(Museum { life: lived, boxes, shown }) == expected
+    distances.add(expected.map(six => six.count(id => not shown.has(id))))
+  }
+
+  expect distances.has(none) and distances.size >= 6
+}
