@@ -54,17 +54,15 @@ test "in a small museum, the search agrees with trying every six" {
   var rng = random.new(1), distances = Set<Int?>()
   for _ in 0..150 {
     lived = generate(1 + rng.below(99_999))
-    whole = decades.map(decade => arranged([], 2).box(lived, decade))
-    all = whole.flat_map(box => box)
+    all = decades.flat_map(decade => arranged([], 2).box(lived, decade))
 
     // Few museums this small would have a just case, so most of one is put in.
     planted = rng.sample(find_just_case(lived) else [], 5 + rng.below(2))
     kept = planted + rng.sample(all, 11)
     objects = all.filter(id => kept.has(id))
     shown = rng.sample(objects, 6)
-    boxes = whole.map(box => box.filter(id => kept.has(id)))
     expected = plain_nearest(lived, objects, shown)
-    expect nearest_in(Museum { life: lived, boxes, shown }) == expected
+    expect nearest_among(lived, objects, shown) == expected
     distances.add(expected.map(six => six.count(id => not shown.has(id))))
   }
 

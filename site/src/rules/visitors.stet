@@ -106,7 +106,7 @@ spec fn outranks(a: Exhibit, b: Exhibit) -> Bool {
   a.year < b.year or (a.year == b.year and Int(a.kind.face) < Int(b.kind.face))
 }
 
-pub fn believe(story: Story, decade: Decade, exhibits: [Exhibit]) -> Belief {
+fn believe(story: Story, decade: Decade, exhibits: [Exhibit]) -> Belief {
   claim is_grounded(result, decade, story, exhibits)
 
   theme = story.theme_in(decade)
