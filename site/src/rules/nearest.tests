@@ -1,25 +1,12 @@
 import random
 import ../lives/generator { generate }
+import ./arranging { arranged, prodigy }
 import ./solution { find_just_case }
 
-// A game in which these objects are in the case, after this many exhibitions.
-fn arranged(ids: [ObjectId], held: Size) -> Curation {
-  var progress = Curation()
-  for id in 0..6 { _ = progress.put_in(id) }
-  for _ in 0..held {
-    progress.open()
-    progress.close()
-  }
-
-  for id in 0..6 { progress.take_out(id) }
-  for id in ids { _ = progress.put_in(id) }
-  progress
-}
-
 test "the Prodigy case has no just case near it or far, until the last keepsakes come" {
-  (lived, prodigy) = (generate(1), [53, 48, 30, 35, 17, 36].map(id => ObjectId(id)))
-  expect nearest_just_case(lived, arranged(prodigy, each(0, 1))) is none
-  nearest = nearest_just_case(lived, arranged(prodigy, 2)) else []
+  lived = generate(1)
+  expect nearest_just_case(lived, arranged(prodigy, prodigy, each(0, 1))) is none
+  nearest = nearest_just_case(lived, arranged(prodigy, prodigy, 2)) else []
   expect nearest.map(id => lived.name_of(id)) == [
     "Mask, 1919", "Tiara, 1927", "Metronome, 1948", "Red flag, 1956", "Empty purse, 1960",
     "Scent bottle, 1972",
@@ -54,7 +41,7 @@ test "in a small museum, the search agrees with trying every six" {
   var rng = random.new(1), distances = Set<Int?>()
   for _ in 0..150 {
     lived = generate(1 + rng.below(99_999))
-    all = decades.flat_map(decade => arranged([], 2).box(lived, decade))
+    all = decades.flat_map(decade => arranged([], prodigy, 2).box(lived, decade))
 
     // Few museums this small would have a just case, so most of one is put in.
     planted = rng.sample(find_just_case(lived) else [], 5 + rng.below(2))

@@ -1,9 +1,5 @@
 import ../lives/generator { generate }
-
-// In the first bequest, Harriet and Minette have no objection to the first, and nobody has any to
-// the second.
-const prodigy: List<ObjectId> = [53, 48, 30, 35, 17, 36]
-const just: List<ObjectId> = [20, 64, 60, 17, 34, 46]
+import ./arranging { just, prodigy }
 
 test "signatures come as the doors open, at the first two openings only" {
   lived = generate(1)

@@ -1,3 +1,4 @@
+import json { Json }
 import ./themes { Theme }
 import ./years { Decade, decade_count }
 
@@ -12,6 +13,8 @@ pub table Story | title: Str    | arc: [Theme; 8] {
   rebel         | "The Rebel"   | [:defiance, :defiance, :defiance, :exile, :defiance, :defiance, :defiance, :teaching]
   martyr        | "The Martyr"  | [:want, :love, :want, :want, :hurt, :hurt, :hurt, :want]
 }
+
+pub Story is Json
 
 pub fn Story.theme_in(self, decade: Decade) -> Theme { @arc[decade] }
 
