@@ -179,7 +179,7 @@ test "no button, pressed twice, loses the dancer, the case or an exhibition" {
   resume(tab, prodigy_ids, held, phase)
 
   // This leaves out the boxes, objects and chapters, which have tests of their own.
-  labels = tab.texts(css("button:not(.plain, [role=tab])"))
+  labels = tab.texts(css("button:enabled:not(.plain, [role=tab])"))
   expect labels.size >= 3
   for label in labels {
     resume(tab, prodigy_ids, held, phase)

@@ -4,7 +4,7 @@ import storage
 import widgets/toasts
 import ./lives/generator { generate }
 import ./rules/curation { Curation }
-import ./rules/knowledge { voucher }
+import ./rules/hints { Hints, Question }
 import ./rules/life { ObjectId }
 import ./rules/themes { Theme }
 import ./rules/visitors
@@ -19,6 +19,7 @@ data Saved {
   bequest: BequestNumber = 1,
   curation: Curation = Curation(),
   guesses: Guesses = List.filled(decade_count, none),
+  hints: Hints = Hints(),
 }
 
 Saved is Json
@@ -30,6 +31,8 @@ live saved = storage.slot(save_key, Saved {})
 pub live bequest = @saved.value.bequest
 pub live life = generate(@bequest)
 pub live progress = @saved.value.curation
+pub live hints = @saved.value.hints
+pub live signatures = @hints.balance(@life, @progress)
 pub live exhibits = @progress.shown.map(id => @life.exhibit(id))
 
 // An empty case tells no story.
@@ -39,12 +42,12 @@ pub live reading: visitors.Reading? = if @exhibits.is_empty() {
   @life.reading_of(@progress.shown)
 }
 
-// A guest's word takes the place of the player's guess.
+// A guest's word or a hint takes the place of the player's guess.
 pub live notes = decades.map(decade => {
-  if voucher(@life, @progress, decade) is none {
-    @saved.value.guesses[decade]
-  } else {
+  if @hints.is_settled(@life, @progress, decade) {
     some(@life.truth[decade])
+  } else {
+    @saved.value.guesses[decade]
   }
 })
 
@@ -115,6 +118,11 @@ pub fn open() { play(it => it.curation.open()) }
 pub fn close() { play(it => it.curation.close()) }
 
 pub fn guess(decade: Decade, theme: Theme?) { play(it => it.guesses[decade] = theme) }
+
+pub fn ask(question: Question) {
+  lived = @life
+  play(it => it.hints.ask(lived, it.curation, question))
+}
 
 pub fn start(number: BequestNumber) {
   play(it => it = Saved { bequest: number })

@@ -40,7 +40,7 @@ test "each move changes the game that the tab is showing, and never another danc
     with test_tabs {
   set_time_limit(120s)
   move = each(Move.all)
-  var seen = saved_game(1, prodigy_ids[..if move == :put_in { 5 } else { 6 }], 0)
+  var seen = saved_game(1, prodigy_ids[..if move == :put_in { 5 } else { 6 }], Int(move == :ask))
   if move == :close { seen.curation.open() }
   tab = open_tab("/")
   for number in 1..=2 {

@@ -130,7 +130,12 @@ test "no move replaces a save that was damaged unheard, until the player has bee
   move = each(Move.all)
   tab = open_with(none)
   tab.resize(390, 800)
-  (held, phase) = if move == :close { (1, "opening") } else { (0, "arranging") }
+  (held, phase) = match move {
+    :close => (1, "opening")
+    :ask => (1, "arranging")
+    else => (0, "arranging")
+  }
+
   resume(tab, prodigy_ids[..if move == :put_in { 5 } else { 6 }], held, phase)
   (case, round) = (tab.texts(css(".case li button")), tab.texts(css(".round")))
   tab.store(:local, "game", cut_off, is_heard: false)

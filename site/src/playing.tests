@@ -42,6 +42,9 @@ pub const just: List<Text> = [
   "Scent bottle, 1972",
 ]
 
+// This is the Prodigy case with the scent bottle in place of the pills, which pleases Colette.
+pub const scented_ids: List<Int> = [53, 48, 30, 46, 17, 36]
+
 // Opens the right box, and clicks an object such as "Medal, 1919".
 pub fn pick(tab: BrowserTab, name: Str) {
   year = name.cut_last(' ').1?.to_int() else panic("{name} has no year")
@@ -73,7 +76,7 @@ pub fn resume(tab: BrowserTab, ids: List<Int>, times: Size, phase: Str, bequest:
   tab.reload()
 }
 
-pub type Move = put_in | take_out | open | close | guess | start
+pub type Move = put_in | take_out | open | close | guess | ask | start
 
 pub fn make(tab: BrowserTab, move: Move) {
   match move {
@@ -82,6 +85,7 @@ pub fn make(tab: BrowserTab, move: Move) {
     :open => tab.click("Open the doors")
     :close => tab.click("Back to the storeroom")
     :guess => tab.type(css("select"), "Fame")
+    :ask => tab.click("What were these years about?")
     :start => {
       tab.click("Another dancer")
       tab.press_in("Bequest number", "enter")

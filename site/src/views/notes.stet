@@ -12,7 +12,7 @@ pub view NoteMark(decade: Decade) {
         if reading.beliefs[decade].theme == theme { "✓ " } else { <b>"✗ "</b> }
       }
       <span class="word theme-{theme.name}">{theme.label}</span>
-      if voucher(game.life, game.progress, decade) is none { "?" }
+      if not game.hints.is_settled(game.life, game.progress, decade) { "?" }
     } else {
       "no note"
     }
@@ -20,10 +20,13 @@ pub view NoteMark(decade: Decade) {
 }
 
 pub view NoteField(decade: Decade) {
-  if voucher(game.life, game.progress, decade) is some(person) {
+  if game.hints.is_settled(game.life, game.progress, decade) {
     theme = game.life.truth[decade]
     <p class="vouched">
-      "{person.name} was there. It was "
+      match voucher(game.life, game.progress, decade) {
+        some(person) => "{person.name} was there. It was "
+        none => "You asked. It was "
+      }
       <span class="word theme-{theme.name}">{theme.label}</span> "."
     </p>
   } else {

@@ -3,6 +3,7 @@ import widgets/tabs
 import ../game
 import ../rules/life { ObjectId, giver_of }
 import ../rules/years { Decade, decade_name, decades }
+import ./hints { HintDesk }
 import ./notes { NoteField, NoteMark }
 import ./pictures { JumblePicture, ObjectPicture }
 
@@ -23,6 +24,7 @@ pub view Storeroom() {
         for id in game.progress.box(game.life, game.open_box) { <li><TaggedObject id={id}/></li> }
       </ul>
     </tabs.Panel>
+    <HintDesk/>
   </section>
 }
 
