@@ -1,5 +1,7 @@
 import test_tabs { BrowserTab, css, open_tab }
-import ./playing { exhibit, fill_case, just, note, prodigy, prodigy_ids, resume, scented_ids }
+import ./playing {
+  exhibit, fill_case, is_on_screen, just, note, pick, prodigy, prodigy_ids, resume, scented_ids,
+}
 
 with test_tabs
 
@@ -156,4 +158,95 @@ test "starting a bequest, even the same one, clears the signatures and the hints
   expect tab.texts(css(".note")) == List.filled(8, "no note")
   exhibit(tab, prodigy)
   expect has_left(tab, 1) and askable(tab) == [years]
+}
+
+fn marked(tab: BrowserTab) -> List<Text> { tab.texts(css("#answers li:has(.stale)")) }
+
+test "a swap changes nothing, and is marked for as long as the six are different" {
+  set_time_limit(120s)
+  tab = open_game()
+  resume(tab, prodigy_ids, 1, "arranging")
+  expect collect_signatures(tab) == ["Minette", "Harriet"] and has_left(tab, 3)
+  tab.click(swap)
+  answer = "Take out Medal, 1919, and put in Mask, 1919. Swaps left after that: 3."
+  expect answers(tab) == [answer] and marked(tab).is_empty() and has_left(tab, 0)
+  expect tab.texts(css(".case li")) == ["1919", "1922", "1933", "1941", "1956", "1960"]
+  tab.click("Take out Medal, 1919")
+  expect marked(tab) == ["{answer} About an earlier case"]
+  pick(tab, "Mask, 1919")
+  expect marked(tab) == ["{answer} About an earlier case"]
+  tab.click("Take out Mask, 1919")
+  pick(tab, "Medal, 1919")
+  expect tab.texts(css(".case li")) == ["1922", "1933", "1941", "1956", "1960", "1919"]
+  expect answers(tab) == [answer] and marked(tab).is_empty()
+  expect tab.texts(css(".reason"))[2] == "Already asked about these six."
+}
+
+test "after the next opening an answer is marked, and the same question can name a keepsake" {
+  set_time_limit(120s)
+  tab = open_game()
+  resume(tab, [], 0, "arranging", bequest: 20)
+  fill_case(tab, [
+    "Passport, 1932", "Mask, 1941", "X-ray, 1961", "Suitcase, 1964", "Candle end, 1973",
+    "Handbell, 1982",
+  ])
+  expect collect_signatures(tab).size == 3
+  tab.click(swap)
+  first = "Take out Suitcase, 1964, and put in Sardine tin, 1928. Swaps left after that: 0."
+  expect answers(tab) == [first] and marked(tab).is_empty()
+  expect collect_signatures(tab).size == 5 and marked(tab) == ["{first} About an earlier case"]
+  tab.click(swap)
+  expect answers(tab)
+    == ["Take out Suitcase, 1964, and put in Boat ticket, 1919. Swaps left after that: 0.", first]
+  expect marked(tab) == ["{first} About an earlier case"] and has_left(tab, 2)
+}
+
+test "a decade's theme is never marked, and having no just case is once there is one" {
+  set_time_limit(120s)
+  tab = open_game()
+  resume(tab, scented_ids, 1, "arranging")
+  for question in [story, years] { tab.click(question) }
+  tab.click("Take out Medal, 1919")
+  expect answers(tab).size == 2 and marked(tab).is_empty()
+  pick(tab, "Cane, 1910")
+  _ = collect_signatures(tab)
+  expect marked(tab)
+    == ["Nothing that you have yet can do her justice. Before the last keepsakes came"]
+}
+
+test "the keyboard gets from the tags to the questions, and each answer comes into view" {
+  set_time_limit(120s)
+  (width, height) = each((390, 800), (1280, 720))
+  tab = open_game()
+  tab.resize(width, height)
+  resume(tab, scented_ids, 2, "arranging")
+  tab.focus(css(".objects li:last-child button"))
+  tab.press("tab")
+  for count, key in ["enter", "space"] {
+    expect tab.is_focused([story, swap][count])
+
+    // The second press has to find nothing more to buy.
+    for _ in 0..2 { tab.press(key) }
+    expect answers(tab).size == count + 1 and tab.is_focused(css("#answers"))
+    newest = tab.bounding_box(css("#answers li:first-child"))
+    expect is_on_screen(newest, width, height)
+      and not newest.overlaps(tab.bounding_box(css(".stage")))
+    tab.press("shift+tab")
+  }
+
+  expect not tab.overflows_horizontally(css("html"))
+  box = tab.bounding_box(css(".objects"))
+  expect box.y + box.height <= tab.bounding_box(css(".hints")).y
+}
+
+test "the second half of a double click buys nothing, if the first was on something else" {
+  set_time_limit(120s)
+  tab = open_game()
+  resume(tab, scented_ids, 2, "arranging")
+
+  // The first click only brings this tab up to date, and leaves the question open.
+  newer = (tab.stored(:local, "game") else "").replace(`"shown":[53`, `"shown":[20`)
+  tab.store(:local, "game", newer, is_heard: false)
+  tab.double_click(story)
+  expect tab.stored(:local, "game") == newer and has_left(tab, 5) and askable(tab) == [story, swap]
 }

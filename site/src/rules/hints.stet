@@ -42,10 +42,19 @@ fn Hint.charge(self) -> Int {
 }
 
 // Whether it was asked about the same six, in any order, and since the last opening.
-pub fn Hint.is_about(self, progress: Curation) -> Bool {
+fn Hint.is_about(self, progress: Curation) -> Bool {
   @held == progress.exhibitions.size
     and @shown.size == progress.shown.size
     and @shown.all(id => progress.shown.has(id))
+}
+
+// Whether the answer may have stopped being true.
+pub fn Hint.is_stale(self, progress: Curation) -> Bool {
+  match @answer {
+    :theme(_, _) => false
+    :no_just_case => @held != progress.exhibitions.size
+    :aim(_, _) | :swap(_, _, _) | :change_nothing => not @is_about(progress)
+  }
 }
 
 pub fn Hints.paid_count(self) -> Int { @given.count(hint => hint.charge() > 0) }

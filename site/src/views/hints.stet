@@ -2,7 +2,7 @@
 import ../game
 import ../rules/hints { Hint, Question, price }
 import ../rules/years { decade_name }
-import ../words/answers { asking, reason, reply }
+import ../words/answers { asking, reason, reply, stale_mark }
 
 pub view HintDesk() {
   <section class="hints" aria-labelledby="signatures">
@@ -57,5 +57,6 @@ fn ask(question: Question, event: PointerEvent) {
 view Reply(index: Int, hint: Hint) {
   <li id="answer-{index}">
     <span class="answer">{reply(game.life, hint.answer)}</span>
+    if hint.is_stale(game.progress) { " " <small class="stale">{stale_mark(hint.answer)}</small> }
   </li>
 }

@@ -27,3 +27,9 @@ pub fn reply(lived: Life, answer: Answer) -> Text {
     :no_just_case => "Nothing that you have yet can do her justice."
   }
 }
+
+// There can be no just case only between the first two openings, and the second brings one.
+pub table stale_mark(answer: Answer) -> Str {
+  :no_just_case => "Before the last keepsakes came"
+  else          => "About an earlier case"
+}
