@@ -81,3 +81,8 @@ main { display: grid; grid-template-columns: minmax(0, 9fr) minmax(0, 11fr); gap
   .revealed { --picture-height: min(45vh, 75vw); --covered: calc(var(--picture-height) + 12px); }
   .revealed .picture { position: sticky; top: 0; z-index: 1; padding: 6px 0; background: var(--night); }
 }
+
+/* There, the picture can be taller than the window, and has to shrink to be seen whole. */
+@media (width <= 900px) and (height <= 30em) {
+  .revealed:has(.alternative [aria-pressed="true"]) { --picture-height: 95vh; }
+}

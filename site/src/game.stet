@@ -6,6 +6,7 @@ import ./lives/generator { generate }
 import ./rules/curation { Curation }
 import ./rules/hints { Hints, Question }
 import ./rules/life { ObjectId }
+import ./rules/nearest { might_have_been }
 import ./rules/themes { Theme }
 import ./rules/visitors
 import ./rules/years { Decade, decade_count, decades }
@@ -53,7 +54,24 @@ pub live notes = decades.map(decade => {
 
 pub var open_box: Decade = 0
 
-pub fn look_in(decade: Decade) { @open_box = decade }
+pub fn look_in(decade: Decade) {
+  @open_box = decade
+  @is_imagining = false
+}
+
+pub live alternative = might_have_been(@life, @progress)
+
+// Whether the picture shows what might have been, in place of one of her decades.
+pub var is_imagining = false
+
+pub fn imagine() { @is_imagining = true }
+
+// The next game may be started from another tab.
+task stop_imagining {
+  restart on @bequest, @progress
+
+  @is_imagining = false
+}
 
 // What the player is being told about a saved game that can't be read.
 pub var loss_notice: Text? = none

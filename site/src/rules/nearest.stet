@@ -18,6 +18,13 @@ pub fn nearest_just_case(lived: Life, progress: Curation) -> List<ObjectId>? {
   nearest_among(lived, objects, progress.shown)
 }
 
+// Returns the nearest just case once the game is over, unless the player found one.
+pub fn might_have_been(lived: Life, progress: Curation) -> List<ObjectId>? {
+  if progress.phase != :finished { return none }
+  if lived.justice(lived.reading_of(progress.shown)) == decade_count { return none }
+  nearest_just_case(lived, progress)
+}
+
 fn nearest_among(lived: Life, objects: [ObjectId], shown: [ObjectId]) -> List<ObjectId>? {
   costs = List.filled_by(
     object_count,

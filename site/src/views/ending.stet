@@ -1,6 +1,7 @@
 // The verdict on the three exhibitions, and the life that she really had.
 import ../game
 import ../rules/years { Decade, decade_count, decade_name, decade_of, decades }
+import ./alternative { Alternative }
 
 const time_per_decade = 3s
 
@@ -36,6 +37,7 @@ pub view Ending(on.replay) {
       <p class="score">
         "The last case stays for good. It gets {@score} of her {decade_count} decades right."
       </p>
+      <p class="hints-used">"Hints used: {game.hints.paid_count()}"</p>
     </header>
     <ol class="attempts" aria-label="Your exhibitions">
       for index, reading in @readings key index {
@@ -59,6 +61,16 @@ pub view Ending(on.replay) {
         </li>
       }
     </ol>
+    if game.alternative is some(objects) {
+      <Alternative
+        objects={objects}
+        on.show={
+          @is_touring = false
+          game.imagine()
+          Window.scroll_into_view("gallery")
+        }
+      />
+    }
     <button class="primary" on.click={on.replay()}>"Take on another bequest"</button>
   </section>
 }
@@ -71,7 +83,7 @@ view Chapter(decade: Decade, on.choose) {
   <button
     id="chapter-{decade}"
     class="plain chapter theme-{truth.name}"
-    aria-pressed={game.open_box == decade}
+    aria-pressed={game.open_box == decade and not game.is_imagining}
     on.click={on.choose()}
   >
     <span class="when">"{decade_name(decade)} " <b>{truth.label}</b></span>

@@ -19,20 +19,25 @@ const double_press_time = 500ms
 // The place in the pile that was pressed a moment ago.
 var just_pressed: Int? = none
 
+live imagined = if game.is_imagining { game.alternative } else { none }
+live pile = @imagined else game.progress.shown
+live pile_reading = @imagined.map(objects => game.life.reading_of(objects)) else game.reading
+
 // At the end, the wall shows her as she really was, one decade at a time.
-live is_revealed = game.progress.phase == :finished
+live is_revealed = game.progress.phase == :finished and @imagined is none
 live true_theme = game.life.truth[game.open_box]
 live true_caption = "{decade_name(game.open_box)}: {@true_theme.label}"
 
-live caption = match game.reading {
+live caption = match @pile_reading {
   some(_) if @is_revealed => Caption { lead: "As she really was", title: @true_caption }
+  some(reading) if @imagined is not none => Caption { lead: reading.story.title, title: "What might have been" }
   some(reading) => Caption { lead: game.life.dancer.name, title: reading.story.title }
   none => Caption { lead: game.life.dancer.name, title: "Who was she?" }
 }
 
-live display = match game.reading {
+live display = match @pile_reading {
   some(reading) => Display {
-    items: game.progress.shown.map(id => item(id, reading)),
+    items: @pile.map(id => item(id, reading)),
     figure: if @is_revealed {
       figures.of_theme(@true_theme)
     } else {
@@ -43,8 +48,9 @@ live display = match game.reading {
   none => Display { items: [], figure: none, is_crowded: false }
 }
 
-live description = match game.reading {
+live description = match @pile_reading {
   some(_) if @is_revealed => "Her shadow as she really was in the {@true_caption}"
+  some(reading) if @imagined is not none => "What might have been: a pile whose shadow on the wall is {reading.story.title}"
   some(reading) => "A pile of objects, whose shadow on the wall is {reading.story.title}"
   none => "An empty glass case, and a bare wall"
 }

@@ -1,0 +1,25 @@
+// The just case that was nearest to the third exhibition.
+import ../game
+import ../rules/life { ObjectId }
+import ./pictures { ObjectPicture }
+
+pub view Alternative(objects: List<ObjectId>, on.show) {
+  <section class="alternative" aria-labelledby="alternative">
+    <header>
+      <h2 id="alternative">"What might have been"</h2>
+      <button aria-pressed={game.is_imagining} on.click={on.show()}>"Show its shadow"</button>
+    </header>
+    <ul>
+      for id in objects {
+        <li>
+          <ObjectPicture kind={game.life.objects[id].kind}/>
+          <div>
+            <b>{game.life.name_of(id)}</b>
+            if game.progress.shown.has(id) { " " <span class="had">"You had this"</span> }
+            <p>{game.life.objects[id].tag}</p>
+          </div>
+        </li>
+      }
+    </ul>
+  </section>
+}
