@@ -9,13 +9,13 @@ const fewest_true_decades = 4
 data Choice { objects: List<ObjectId>, can_be_gap: Bool }
 
 // Whether this is a full case, from which visitors get every decade right.
-spec fn is_just(life: Life, shown: [ObjectId]) -> Bool {
+pub spec fn is_just(life: Life, shown: [ObjectId]) -> Bool {
   shown.size == 6 and are_distinct(shown) and every decade: Decade {
     life.reading_of(shown).beliefs[decade].theme == life.truth[decade]
   }
 }
 
-spec fn are_distinct(ids: [ObjectId]) -> Bool {
+pub spec fn are_distinct(ids: [ObjectId]) -> Bool {
   every later in 0..ids.size {
     every earlier in 0..later { ids[earlier] != ids[later] }
   }
