@@ -4,6 +4,8 @@ import ./life { AcquaintanceId, Life, ObjectId }
 import ./objections { objections }
 import ./years { Year, decade_of }
 
+const guests: List<AcquaintanceId> = [0, 1, 2, 3, 4]
+
 // Whether a guest signs at the opening with this number, counting from 1.
 pub fn signs(lived: Life, guest: AcquaintanceId, opening: Int, shown: [ObjectId]) -> Bool {
   // They have to be at the first or second opening, and find every year that they knew right.
@@ -23,12 +25,30 @@ pub fn signs(lived: Life, guest: AcquaintanceId, opening: Int, shown: [ObjectId]
 
 // These aren't saved, so a game from before there were signatures has them too.
 pub fn earned(lived: Life, progress: Curation) -> Int {
+  claim result
+    == signed_at(lived, progress.exhibitions, 1) + signed_at(lived, progress.exhibitions, 2)
+
   var count = 0
   for index, shown in progress.exhibitions {
-    for guest in 0..life.acquaintance_count {
-      if signs(lived, guest, index + 1, shown) { count += 1 }
-    }
+    invariant count
+      == signed_at(lived, progress.exhibitions[..index], 1)
+        + signed_at(lived, progress.exhibitions[..index], 2)
+
+    count += guests.count(guest => signs(lived, guest, index + 1, shown))
   }
 
   count
+}
+
+spec fn signed_at(lived: Life, exhibitions: [List<ObjectId>], opening: Int) -> Int {
+  if opening < 1 or opening > exhibitions.size { return 0 }
+  guests.count(guest => signs(lived, guest, opening, exhibitions[opening - 1]))
+}
+
+// Moves only ever add to the exhibitions, so none takes back a signature that has been spent.
+pub proof fn signatures_are_kept(lived: Life, before: Curation, after: Curation) {
+  require before.exhibitions.size <= after.exhibitions.size
+  require every i, shown in before.exhibitions { after.exhibitions[i] == shown }
+
+  claim 0 <= earned(lived, before) <= earned(lived, after)
 }

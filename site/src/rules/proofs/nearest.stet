@@ -161,3 +161,15 @@ proof fn rank_is_nearness(
   cost_counts(museum, shown, six)
   cost_counts(museum, shown, rival)
 }
+
+// A full case that's no swaps from a just one is that case, in some order.
+pub proof fn no_swaps_from_just(lived: Life, just: [ObjectId], shown: [ObjectId]) {
+  require is_just(lived, just), shown.size == 6, are_distinct(shown)
+
+  claim if swaps_to(just, shown) == 0 { is_just(lived, shown) }
+
+  if swaps_to(just, shown) == 0 {
+    splits(just, shown)
+    life.any_order_is_read_alike(lived, just, shown)
+  }
+}
