@@ -30,7 +30,10 @@ live true_caption = "{decade_name(game.open_box)}: {@true_theme.label}"
 
 live caption = match @pile_reading {
   some(_) if @is_revealed => Caption { lead: "As she really was", title: @true_caption }
-  some(reading) if @imagined is not none => Caption { lead: reading.story.title, title: "What might have been" }
+  some(reading) if @imagined is not none => Caption {
+    lead: reading.story.title,
+    title: "What might have been",
+  }
   some(reading) => Caption { lead: game.life.dancer.name, title: reading.story.title }
   none => Caption { lead: game.life.dancer.name, title: "Who was she?" }
 }
@@ -50,7 +53,8 @@ live display = match @pile_reading {
 
 live description = match @pile_reading {
   some(_) if @is_revealed => "Her shadow as she really was in the {@true_caption}"
-  some(reading) if @imagined is not none => "What might have been: a pile whose shadow on the wall is {reading.story.title}"
+  some(reading) if @imagined is not none =>
+    "What might have been: a pile whose shadow on the wall is {reading.story.title}"
   some(reading) => "A pile of objects, whose shadow on the wall is {reading.story.title}"
   none => "An empty glass case, and a bare wall"
 }
