@@ -55,3 +55,23 @@ test "in a small museum, the search agrees with trying every six" {
 
   expect distances.has(none) and distances.size >= 6
 }
+
+// The search is quick because a story's exceptions leave at most three places to fill.
+test "no story is true of more than five decades" (seed: u16) {
+  lived = generate(seed)
+  expect Story.all.all(story => decades.count(it => story.theme_in(it) == lived.truth[it]) <= 5)
+}
+
+// These took the most work, of the cases that were tried in measuring it.
+const hardest: List<(Int, Size, List<ObjectId>)> = [
+  (1110, 1, [47, 44, 10, 0, 39, 14]),
+  (1110, 2, [30, 9, 10, 56, 35, 49]),
+  (321, 2, [15, 59, 41, 28, 13, 1]),
+]
+
+test "the longest searches that are known end with a just case" {
+  (bequest, held, shown) = each(hardest)
+  lived = generate(bequest)
+  six = nearest_just_case(lived, arranged(shown, prodigy, held)) else panic("it found none")
+  expect lived.justice(lived.reading_of(six)) == 8
+}
