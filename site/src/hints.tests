@@ -144,6 +144,13 @@ test "a swap can lead to a just case with two objects from one decade" {
   tab.click(swap)
   expect answers(tab)
     == ["Take out Sardine tin, 1916, and put in Playbill, 1952. Swaps left after that: 1."]
+  tab.click("Take out Sardine tin, 1916")
+  pick(tab, "Playbill, 1952")
+  tab.click("Take out Boat ticket, 1985")
+  pick(tab, "Passport, 1981")
+  _ = collect_signatures(tab)
+  tab.click(swap)
+  expect answers(tab)[0] == "Change nothing."
 }
 
 test "starting a bequest, even the same one, clears the signatures and the hints" {
@@ -249,4 +256,18 @@ test "the second half of a double click buys nothing, if the first was on someth
   tab.store(:local, "game", newer, is_heard: false)
   tab.double_click(story)
   expect tab.stored(:local, "game") == newer and has_left(tab, 5) and askable(tab) == [story, swap]
+}
+
+test "with storage full, a hint is given and charged once, and both are saved once there's room" {
+  set_time_limit(120s)
+  tab = open_game()
+  resume(tab, scented_ids, 2, "arranging")
+  tab.set_storage_full(true)
+  tab.click(story)
+  expect tab.is_visible("Your changes couldn't be saved on this device.")
+  expect answers(tab).size == 1 and has_left(tab, 3) and askable(tab) == [swap]
+  tab.set_storage_full(false)
+  tab.click("Take out Medal, 1919")
+  tab.reload()
+  expect answers(tab) == ["Aim for The Prodigy. Swaps needed: 3."] and has_left(tab, 3)
 }
