@@ -69,6 +69,10 @@ pub fn Hints.paid_count(self) -> Int { @given.count(hint => hint.charge() > 0) }
 
 // Returns how many signatures there are to spend.
 pub fn Hints.balance(self, lived: Life, progress: Curation) -> Int {
+  // It's all that has been earned, less the price of each answer that wasn't free.
+  spec paid_for = @given.filter(hint => hint.answer != :no_just_case)
+  claim result == earned(lived, progress) - paid_for.sum(hint => price(hint.question))
+
   earned(lived, progress) - @given.sum(hint => hint.charge())
 }
 

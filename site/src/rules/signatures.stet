@@ -42,7 +42,8 @@ pub fn earned(lived: Life, progress: Curation) -> Int {
 
 spec fn signed_at(lived: Life, exhibitions: [List<ObjectId>], opening: Int) -> Int {
   if opening < 1 or opening > exhibitions.size { return 0 }
-  guests.count(guest => signs(lived, guest, opening, exhibitions[opening - 1]))
+  everyone: [AcquaintanceId] = [0, 1, 2, 3, 4]
+  everyone.count(guest => signs(lived, guest, opening, exhibitions[opening - 1]))
 }
 
 // Moves only ever add to the exhibitions, so none takes back a signature that has been spent.
