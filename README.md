@@ -102,6 +102,26 @@ its earlier exhibitions are checked only for having six objects.
 **The score is the number of decades that visitors get right.** That's proved, from 0 to 8. The
 ending's score and verdict are tested at each of the nine.
 
+**A hint is true, and names only what the museum has.** It's proved that the search returns a just
+case of the museum's own objects whenever there is one, that no other is fewer swaps away, and that
+it wins both tie-breaks. It's proved that each answer is true of that case, or of the decade that
+was asked about, when it's given. The swap that's named can be made, and leaves the case one swap
+nearer to a just one than it was to any. "What might have been" is proved to be that same case, for
+just those finished games that score under eight. The answers' words and their marks are only
+tested.
+
+**You never spend more signatures than you've earned.** It's proved that a guest signs just when
+they're at the first or second opening and visitors have all of their years right, and that a later
+exhibition takes no signature away. It's proved that a question is answered exactly when the rules
+above allow it, that it's charged at its price out of what's left, and that asking it again straight
+away is refused. That a reload, a double click or a second tab neither refunds a hint nor charges
+twice is only tested, and rests on the move being saved (see Decisions).
+
+**A hint comes within a second.** That's only measured. The search's steps were counted for an empty
+case in all 99,999 bequests, and for awkward full ones in 800. The longest that were found are in
+rules/nearest.tests, and one of them, from bequest 1110, took about 60 ms in Chromium on a server.
+No phone was tried.
+
 **A game that can be read is never called lost, and one that can't is never replaced in silence.**
 That's only tested: with ten unreadable saves and five readable ones, with storage full, and with
 each move from a tab that hasn't heard of the damage.
@@ -121,10 +141,11 @@ change. If it fails, undo the change, or keep it to new numbers. The generator u
 functions that Stet keeps the same from one release to the next.
 
 Nothing that the page shows is proved. Page tests play whole games, and read back the story, the
-notes, the objections, the scores and some of the canvas's pixels, including each story's shadow.
-They also try double presses, a tab that has fallen behind, full storage, and where the focus goes.
-At the ending, they measure where the picture and each chosen decade are, on twelve sizes of screen.
-The drawings were judged by eye, as was the sense of the tags.
+notes, the objections, the hints, the scores and some of the canvas's pixels, including each story's
+shadow and the pile that might have been. No test can read the picture's caption. They also try
+double presses, a tab that has fallen behind, full storage, and where the focus goes. At the ending,
+they measure where the picture and each chosen decade are, on twelve sizes of screen. The drawings
+were judged by eye, as was the sense of the tags.
 
 ## Decisions where the brief is silent
 
@@ -139,6 +160,16 @@ The drawings were judged by eye, as was the sense of the tags.
   touch in 1923 disputes only 1920–1923, but that settles the player's note on the 1920s.
 - At the ending, the picture stays in view, and the decade that's chosen is scrolled clear of it. In
   a window up to 900 pixels wide and 480 high, the picture scrolls away to leave room for the text.
+- The questions and answers come after the open box, so that the tags stay where they were.
+- In the boxes' order, objects of one year keep the order that the box shows, with a keepsake last.
+- A question has to be affordable even if its answer turns out to be free, or its button would give
+  that away.
+- "Nothing that you have yet can do her justice." stops being true at the second opening, and is
+  then marked "Before the last keepsakes came".
+- The second half of a double click never asks a question.
+- A hint that can't be saved, because storage is full, is still given, with the warning that any
+  move gets. A reload before there's room loses the answer and its charge together. So does a move
+  in a tab that's still running the page from before there were hints.
 - Everyone starts with bequest number 1.
 - There's one saved game, with a warning before another dancer replaces it.
 - A save that can't be read gives bequest 1, with a notice that stays until it's dismissed or a move
@@ -146,14 +177,17 @@ The drawings were judged by eye, as was the sense of the tags.
   then a reload shows the notice again, even if it was dismissed. Opening a box isn't a move.
 - If the save is damaged while a tab has its game open, that tab keeps the game, and its notice says
   so in place of "this is a new one". A move that discovers the damage only brings up the notice.
-- A hand-edited save with an impossible earlier case is scored as it stands.
+- A hand-edited save with an impossible earlier case is scored as it stands. Its hints are listed
+  and charged as they stand too.
 - A browser's tabs share one game. A move in a tab that has fallen behind only brings it up to date.
 
 ## The code
 
-In site/src, rules/ has the rules and their claims, with no vars or views. lives/ has the written
-chapters and the generator, and words/ has what people say. paint/ draws, views/ has the markup, and
-game.stet has the state. A saved game holds only the bequest's number, and not its life.
+In site/src, rules/ has the rules and their claims, with no vars or views, and rules/proofs/ has the
+lemmas about the search for the nearest just case. lives/ has the written chapters and the
+generator, and words/ has what people say. paint/ draws, views/ has the markup, and game.stet has
+the state. A saved game holds the bequest's number, and not its life. It holds each hint with its
+answer, but no signatures, which are worked out from the exhibitions.
 
 The page uses Stet's look, tabs, dialogs, toasts and data table. It leaves extra/sortable, because
 the order of the case means nothing and a click is all that's needed, and tooltips, because the tags
