@@ -48,6 +48,18 @@ they say "Change nothing.", at full price. If the museum has no just case yet th
 free, and closes both until the next opening. Asking is a move, and another dancer starts with no
 signatures or hints. An older save has the signatures that its exhibitions would have earned.
 
+## Undo
+
+"Undo", by the case, takes back the last object that was put in or taken out, or the last note that
+was changed, and says which. The case and the notes are then exactly as they were, and the open box
+stays open. Each further press takes back the move before. There's no limit, and no redo. Opening a
+box isn't a move, and nor is a click that's refused.
+
+Asking a question and opening the doors are moves that can't be taken back, since that would refund
+a hint or give a fourth exhibition. Undo stops at them, so the moves before them stay too. There's
+also nothing to undo after a reload, after starting a bequest, or once another tab has made a move.
+The result of Undo is saved like any move, and in a tab that has fallen behind it only catches up.
+
 ## The rules, and how each is kept
 
 The proofs cover rules/ and the generator, for calls that return. They don't show that nothing
@@ -169,7 +181,7 @@ were judged by eye, as was the sense of the tags.
 - The second half of a double click never asks a question.
 - A hint that can't be saved, because storage is full, is still given, with the warning that any
   move gets. A reload before there's room loses the answer and its charge together. So does a move
-  in a tab that's still running the page from before there were hints.
+  in a tab that's still running the page from before there were hints. The owner has settled both.
 - Everyone starts with bequest number 1.
 - There's one saved game, with a warning before another dancer replaces it.
 - A save that can't be read gives bequest 1, with a notice that stays until it's dismissed or a move
