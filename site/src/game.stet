@@ -1,29 +1,15 @@
 // The page's state. The game is saved in the browser after every move.
-import json { Json }
+import json
 import storage
 import widgets/toasts
 import ./lives/generator { generate }
-import ./rules/curation { Curation }
-import ./rules/hints { Hints, Question }
+import ./rules/hints { Question }
 import ./rules/life { ObjectId }
 import ./rules/nearest { might_have_been }
+import ./rules/saved { BequestNumber, Saved }
 import ./rules/themes { Theme }
 import ./rules/visitors
-import ./rules/years { Decade, decade_count, decades }
-
-pub const last_bequest = 99_999
-
-pub type BequestNumber = Int where 1 <= it <= last_bequest, "Choose a number from 1 to 99999."
-type Guesses = List<Theme?> where it.size == decade_count
-
-data Saved {
-  bequest: BequestNumber = 1,
-  curation: Curation = Curation(),
-  guesses: Guesses = List.filled(decade_count, none),
-  hints: Hints = Hints(),
-}
-
-Saved is Json
+import ./rules/years { Decade, decades }
 
 const save_key = "game"
 

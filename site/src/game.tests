@@ -1,6 +1,7 @@
 // A tab that was frozen, or is a moment behind, shows a game that another tab has moved on from.
 import test_tabs { BrowserTab, css, open_tab }
 import ./playing { Move, make, prodigy_ids, resume }
+import ./rules/curation { Curation }
 
 fn saved_game(number: BequestNumber, ids: [Int], held: Size) -> Saved {
   var played = Curation()

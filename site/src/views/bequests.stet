@@ -1,9 +1,10 @@
 // Starts another game. A bequest's number makes its life, so friends can play the same one.
 import widgets/dialog
-import ../game { BequestNumber }
+import ../game
+import ../rules/saved { BequestNumber, last_bequest }
 
 pub view BequestDialog(on.close) {
-  var number: BequestNumber? = 1 + Random.below(game.last_bequest)
+  var number: BequestNumber? = 1 + Random.below(last_bequest)
 
   fn start() {
     game.start(@number else return)
