@@ -4,16 +4,19 @@ import storage
 import widgets/toasts
 import ./lives/generator { generate }
 import ./rules/hints { Question }
+import ./rules/history { History, Undoable, after }
 import ./rules/life { ObjectId }
 import ./rules/nearest { might_have_been }
 import ./rules/saved { BequestNumber, Saved }
 import ./rules/themes { Theme }
 import ./rules/visitors
 import ./rules/years { Decade, decades }
+import ./words/undone { undone }
 
 const save_key = "game"
 
-live saved = storage.slot(save_key, Saved {})
+var past = History()
+live saved = storage.slot(save_key, Saved {}, on.outside_change: @past = History())
 
 pub live bequest = @saved.value.bequest
 pub live life = generate(@bequest)
@@ -78,13 +81,13 @@ task announce_loss {
 pub fn dismiss_loss() { @loss_notice = none }
 
 // Every move goes through here. If this tab hasn't heard of another's latest moves, it only catches
-// up, since the player chose this one for a different game.
-fn play(move: pure fn(edit Saved)) {
+// up, since the player chose this one for a different game, and the result is false.
+fn play(move: pure fn(edit Saved)) -> ignorable Bool {
   (seen, was_unreadable) = (@saved.value, @saved.is_unreadable)
   @saved.read_again()
 
   // The player has to see the notice before a move can replace the save.
-  if @saved.is_unreadable and not was_unreadable { return }
+  if @saved.is_unreadable and not was_unreadable { return false }
 
   was_played = @saved.change(newest => {
     if newest != seen { return false }
@@ -98,6 +101,8 @@ fn play(move: pure fn(edit Saved)) {
     dismiss_loss()
     replace_unreadable()
   }
+
+  was_played
 }
 
 // The slot does this by itself, unless the move changed nothing, as when bequest 1 is chosen again.
@@ -107,21 +112,36 @@ fn replace_unreadable() {
   if is_kept { _ = Storage.set(:local, save_key, json.encode(@saved.value)) }
 }
 
+fn play_undoable(move: Undoable) {
+  before = @saved.value
+  if play(it => it = after(it, move)) { @past.record(before, move) }
+}
+
+live last_step = @past.last_step(@saved.value)
+pub live can_undo = @last_step is not none
+
+pub fn undo() {
+  step = @last_step else return
+  if not play(it => it = step.before) { return }
+  @past.drop_last()
+  toasts.show(undone(@life, step.move))
+}
+
 pub fn put_in(id: ObjectId) {
   if @progress.is_full() {
     toasts.show("Only six fit in the case. Take something out first.")
   } else {
-    play(it => _ = it.curation.put_in(id))
+    play_undoable(:put_in(id))
   }
 }
 
-pub fn take_out(id: ObjectId) { play(it => it.curation.take_out(id)) }
+pub fn take_out(id: ObjectId) { play_undoable(:take_out(id)) }
 
 pub fn open() { play(it => it.curation.open()) }
 
 pub fn close() { play(it => it.curation.close()) }
 
-pub fn guess(decade: Decade, theme: Theme?) { play(it => it.guesses[decade] = theme) }
+pub fn guess(decade: Decade, theme: Theme?) { play_undoable(:note(decade, theme)) }
 
 pub fn ask(question: Question) {
   lived = @life
@@ -129,6 +149,6 @@ pub fn ask(question: Question) {
 }
 
 pub fn start(number: BequestNumber) {
-  play(it => it = Saved { bequest: number })
+  if play(it => it = Saved { bequest: number }) { @past = History() }
   @open_box = 0
 }

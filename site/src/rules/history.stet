@@ -7,8 +7,7 @@ import ./years { Decade }
 // Asking and opening the doors aren't here, since hints and exhibitions are spent for good.
 pub type Undoable = put_in(ObjectId) | take_out(ObjectId) | note(Decade, Theme?)
 
-pub fn after(before: Saved, move: Undoable) -> Saved {
-  var game = before
+pub fn after(take game: Saved, move: Undoable) -> Saved {
   match move {
     :put_in(id) => _ = game.curation.put_in(id)
     :take_out(id) => game.curation.take_out(id)

@@ -1,6 +1,6 @@
 .case { display: flex; flex-wrap: wrap; align-items: center; gap: 6px 14px; }
 
-ul { display: grid; flex: 3 1 300px; grid-template-columns: repeat(var(--case-columns, 6), minmax(0, 1fr)); gap: 6px; margin: 0; padding: 0; outline: 0; }
+ul { display: grid; flex: 1 1 290px; grid-template-columns: repeat(var(--case-columns, 6), minmax(0, 1fr)); gap: 6px; margin: 0; padding: 0; outline: 0; }
 li { display: grid; height: var(--place-height, 60px); margin: 0; }
 .vacant { place-items: center; border: 1px dashed #5c4d40; border-radius: 6px; color: #968573; }
 
@@ -8,4 +8,10 @@ li button { display: grid; place-items: center; gap: 0; padding: 2px; border-rad
 li button:enabled:hover { background: #5a2a24; }
 li :global(canvas) { width: calc(var(--place-height, 60px) - 20px); }
 
-.open { flex: 1 1 140px; min-height: 42px; padding-inline: 6px; font-size: 1.05rem; }
+.actions { display: flex; flex: 1 1 150px; gap: 8px; min-width: 0; border-radius: var(--radius); }
+.actions:focus-visible { outline: 2px solid var(--lamplight); outline-offset: 2px; }
+.actions button { min-height: 42px; padding: 0 6px; font-size: 1.05rem; line-height: 1.1; }
+.open { flex: 1 1 0; min-width: 0; white-space: normal; }
+
+/* Two quick taps are two presses, and not a zoom. */
+.undo { flex: none; width: 3.25rem; touch-action: manipulation; }

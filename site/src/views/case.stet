@@ -1,4 +1,4 @@
-// The six places in the case, and the button that opens the doors.
+// The six places in the case, and the buttons that undo a move and open the doors.
 import ../game
 import ../rules/life { case_size }
 import ./pictures { ObjectPicture }
@@ -23,8 +23,21 @@ pub view Case() {
         <li class="vacant" aria-hidden="true">"{place + 1}"</li>
       }
     </ul>
-    if game.progress.phase == :arranging { <OpenButton/> }
+    if game.progress.phase == :arranging {
+      <div class="actions" role="group" aria-label="Undo, or open the doors" tabindex="-1">
+        <UndoButton/>
+        <OpenButton/>
+      </div>
+    }
   </div>
+}
+
+// A disabled button would drop the focus. A new key replaces it, which hands the focus to the group
+// around it, whether it was this button's last press or another tab's move that disabled it.
+view UndoButton() {
+  <button key={game.can_undo} class="undo" disabled={not game.can_undo} on.click={game.undo()}>
+    "Undo"
+  </button>
 }
 
 view OpenButton() {

@@ -1,0 +1,129 @@
+import test_tabs { BrowserTab, css, open_tab }
+import ./playing { exhibit, fill_case, make, note, pick, prodigy, prodigy_ids, resume, scented_ids }
+
+with test_tabs
+
+fn open_game() -> BrowserTab {
+  tab = open_tab("/")
+  tab.set_frame_rate(1)
+  tab
+}
+
+fn in_case(tab: BrowserTab) -> Text { tab.texts(css(".case li button")).join(" ") }
+
+// This finds only what a screen reader would announce, and returns the newest.
+fn said(tab: BrowserTab) -> Text? { tab.texts(css("[aria-live] .toast > span")).first() }
+
+fn undo(tab: BrowserTab) -> Text? {
+  tab.click("Undo")
+  said(tab)
+}
+
+test "Undo takes back each object that was put in, until there's nothing to take back" {
+  set_time_limit(120s)
+  tab = open_game()
+  expect tab.is_disabled("Undo")
+  fill_case(tab, prodigy[..2])
+  expect undo(tab) == "Undone: put in Stained shoes, 1922." and in_case(tab) == "1919"
+  expect undo(tab) == "Undone: put in Medal, 1919." and in_case(tab) == ""
+  expect tab.is_visible("Sixty objects, and room for six") and tab.is_disabled("Undo")
+}
+
+test "an object goes back to its place in the case, and the story and the shadow follow" {
+  set_time_limit(120s)
+  tab = open_game()
+  fill_case(tab, prodigy)
+  tab.click("Take out X-ray, 1933")
+  pick(tab, "Birdcage, 1933")
+  tab.click("Take out Medal, 1919")
+  pick(tab, "Door key, 1916")
+  expect tab.texts(css(".placard h2")) == ["Visitors see The Recluse"]
+  expect undo(tab) == "Undone: put in Door key, 1916."
+  expect undo(tab) == "Undone: took out Medal, 1919."
+  expect undo(tab) == "Undone: put in Birdcage, 1933."
+  expect undo(tab) == "Undone: took out X-ray, 1933."
+  expect in_case(tab) == "1919 1922 1933 1941 1956 1960"
+  expect tab.texts(css(".placard h2")) == ["Visitors see The Prodigy"]
+  expect tab.texts(css(".fit")) == ["It explains 5 of 6 objects"]
+  expect tab.attribute(css("#gallery"), "aria-label")
+    == "A pile of objects, whose shadow on the wall is The Prodigy"
+}
+
+test "notes are taken back one at a time, and the open box stays open" {
+  set_time_limit(120s)
+  tab = open_game()
+  for theme in ["Fame", "Defiance"] { note(tab, "1910s", theme) }
+  pick(tab, "Red flag, 1956")
+  for (words, first_note) in [
+    ("Undone: put in Red flag, 1956.", "Defiance?"),
+    ("Undone: your note on the 1910s.", "Fame?"),
+    ("Undone: your note on the 1910s.", "no note"),
+  ] {
+    expect undo(tab) == words and tab.texts(css(".note"))[0] == first_note and in_case(tab) == ""
+    expect tab.texts(css("[aria-selected=true] .carton")) == ["1950s"]
+  }
+
+  // The open box's own field follows too.
+  for theme in ["Exile", "not sure yet"] { note(tab, "1950s", theme) }
+  expect undo(tab) == "Undone: your note on the 1950s." and tab.value(css("select")) == "exile"
+}
+
+test "a refused click isn't a move, a double click is two presses, and the result is saved" {
+  set_time_limit(120s)
+  tab = open_game()
+  fill_case(tab, prodigy)
+  pick(tab, "Cane, 1910")
+  expect undo(tab) == "Undone: put in Empty purse, 1960."
+  tab.double_click("Undo")
+  expect in_case(tab) == "1919 1922 1933" and tab.is_enabled("Undo")
+  tab.reload()
+  expect in_case(tab) == "1919 1922 1933" and tab.is_disabled("Undo")
+}
+
+test "there's nothing to undo after starting a bequest, even one that changes nothing" {
+  set_time_limit(120s)
+  number = each("20", "1")
+  tab = open_game()
+  pick(tab, "Medal, 1919")
+  if number == "1" { tab.click("Take out Medal, 1919") }
+  tab.click("Another dancer")
+  tab.type("Bequest number", number)
+  tab.click("Unpack her boxes")
+  expect in_case(tab) == "" and tab.is_disabled("Undo")
+}
+
+test "Undo stops at a hint, which keeps its answer and its charge" {
+  set_time_limit(120s)
+  (question, left) =
+    each(("What were these years about?", 4), ("Which story?", 3), ("What should I change?", 2))
+  tab = open_game()
+  resume(tab, scented_ids, 2, "arranging")
+  note(tab, "1960s", "Fame")
+  tab.click(question)
+  expect tab.is_disabled("Undo")
+  asked = tab.stored(:local, "game")
+  make(tab, :take_out)
+  expect undo(tab) == "Undone: took out Medal, 1919." and tab.is_disabled("Undo")
+  expect tab.stored(:local, "game") == asked and tab.count(css(".answer")) == 1
+  expect tab.is_visible("Signatures to spend: {left}")
+}
+
+test "Undo is only in the storeroom, and stops at an opening" {
+  set_time_limit(120s)
+  tab = open_game()
+  resume(tab, prodigy_ids, 1, "arranging")
+  for is_last in [false, true] {
+    make(tab, :take_out)
+    pick(tab, "Medal, 1919")
+    tab.click("Open the doors")
+    expect not tab.is_visible("Undo")
+    tab.click(css(".opening > button"))
+    if is_last { break }
+    expect tab.is_disabled("Undo")
+    make(tab, :take_out)
+    expect undo(tab) == "Undone: took out Medal, 1919." and tab.is_disabled("Undo")
+    expect tab.is_visible("Exhibition 3 of 3")
+  }
+
+  expect not tab.is_visible("Undo")
+}
