@@ -18,6 +18,15 @@ const save_key = "game"
 var past = History()
 live saved = storage.slot(save_key, Saved {}, on.outside_change: @past = History())
 
+// The slot misses another tab's moves if they've cancelled out by the time that it looks.
+live other_tabs = storage.watch(save_key, on.outside_change: hear_other_tab())
+
+// Damage to the save isn't a move, and this tab goes on with its game.
+fn hear_other_tab() {
+  @saved.read_again()
+  if not @saved.is_unreadable { @past = History() }
+}
+
 pub live bequest = @saved.value.bequest
 pub live life = generate(@bequest)
 pub live progress = @saved.value.curation

@@ -127,3 +127,120 @@ test "Undo is only in the storeroom, and stops at an opening" {
 
   expect not tab.is_visible("Undo")
 }
+
+const moved_on = "This game has moved on in another tab, so have another look."
+
+test "another tab's move leaves nothing to undo, even if that tab takes it back" {
+  set_time_limit(120s)
+  tab = open_game()
+  other = open_game()
+  fill_case(tab, prodigy[..2])
+  expect tab.is_enabled("Undo") and other.is_disabled("Undo")
+  pick(other, "X-ray, 1933")
+  expect in_case(tab) == "1919 1922 1933" and tab.is_disabled("Undo")
+  expect undo(other) == "Undone: put in X-ray, 1933." and other.is_disabled("Undo")
+  expect in_case(tab) == "1919 1922" and tab.is_disabled("Undo")
+
+  // A tab's own next move can be taken back, and no more than that.
+  make(tab, :take_out)
+  expect undo(tab) == "Undone: took out Medal, 1919." and tab.is_disabled("Undo")
+}
+
+test "a tab that only looks, or is out of sight for a while, leaves the moves to undo" {
+  set_time_limit(120s)
+  tab = open_game()
+  pick(tab, "Medal, 1919")
+  tab.hide()
+  other = open_game()
+  other.click(css(".carton", text: "1950s"))
+  other.reload()
+  tab.show()
+  expect undo(tab) == "Undone: put in Medal, 1919." and in_case(other) == ""
+}
+
+// Saves a change to the game's text without the tab hearing of it, and returns the new text.
+fn change_unheard(tab: BrowserTab, from: Str, to: Str) -> Text {
+  older = tab.stored(:local, "game") else panic("nothing has been saved")
+  expect older.contains(from)
+  newer = older.replace(from, to)
+  tab.store(:local, "game", newer, is_heard: false)
+  newer
+}
+
+test "in a tab that has fallen behind, Undo only catches up, however often it's pressed" {
+  set_time_limit(120s)
+  tab = open_game()
+  fill_case(tab, prodigy[..2])
+  newer = change_unheard(tab, "[53,48]", "[53,48,30]")
+  if each(false, true) { tab.double_click("Undo") } else { tab.click("Undo") }
+  expect in_case(tab) == "1919 1922 1933" and tab.stored(:local, "game") == newer
+  expect tab.is_disabled("Undo") and tab.texts(css(".toast > span")) == [moved_on]
+}
+
+test "Undo overwrites no kind of move that it hasn't heard of" {
+  set_time_limit(120s)
+  tab = open_game()
+  for (from, to) in [
+    (`"guesses":[null`, `"guesses":["fame"`),
+    (`"bequest":1`, `"bequest":20`),
+    (`[],"phase":"arranging"`, `[[53,48,30,35,17,36]],"phase":"opening"`),
+    (`"given":[]`, `"given":[{"question":"story","answer":"change_nothing","shown":[],"held":0}]`),
+  ] {
+    resume(tab, prodigy_ids[..5], 0, "arranging")
+    pick(tab, "Empty purse, 1960")
+    newer = change_unheard(tab, from, to)
+    expect undo(tab) == moved_on and tab.stored(:local, "game") == newer
+    expect tab.count(css(".undo:enabled")) == 0
+  }
+}
+
+test "a move that only catches up isn't listed, and ends the list that there was" {
+  set_time_limit(120s)
+  tab = open_game()
+  fill_case(tab, prodigy[..2])
+
+  // The other tab made the very move that this one is about to try.
+  _ = change_unheard(tab, "[53,48]", "[48]")
+  make(tab, :take_out)
+  expect said(tab) == moved_on and in_case(tab) == "1922" and tab.is_disabled("Undo")
+}
+
+test "with storage full, Undo works with the usual warning, and is saved once there's room" {
+  set_time_limit(120s)
+  tab = open_game()
+  fill_case(tab, prodigy[..2])
+  tab.set_storage_full(true)
+  pick(tab, "X-ray, 1933")
+  pick(tab, "Pill bottle, 1941")
+  expect undo(tab) == "Undone: put in Pill bottle, 1941." and in_case(tab) == "1919 1922 1933"
+  expect tab.is_visible("Your changes couldn't be saved on this device.")
+  expect undo(tab) == "Undone: put in X-ray, 1933."
+  tab.set_storage_full(false)
+  expect undo(tab) == "Undone: put in Stained shoes, 1922."
+  tab.reload()
+  expect in_case(tab) == "1919"
+}
+
+test "Undo doesn't replace a damaged save until the player has been told" {
+  set_time_limit(120s)
+  is_heard = each(false, true)
+  tab = open_game()
+  fill_case(tab, prodigy[..2])
+  tab.store(:local, "game", "Nives", is_heard: is_heard)
+  if not is_heard { expect undo(tab) is none }
+  expect tab.count(css(".loss p")) == 1
+  expect in_case(tab) == "1919 1922" and tab.stored(:local, "game") == "Nives"
+  expect undo(tab) == "Undone: put in Stained shoes, 1922." and tab.count(css(".loss p")) == 0
+  expect tab.stored(:local, "game.unread") == "Nives"
+  expect undo(tab) == "Undone: put in Medal, 1919."
+}
+
+test "moves that are heard of late leave nothing to undo, even if they cancel out" {
+  set_time_limit(120s)
+  tab = open_game()
+  fill_case(tab, prodigy[..2])
+  was = tab.stored(:local, "game")
+  _ = change_unheard(tab, "[53,48]", "[48]")
+  tab.store(:local, "game", was)
+  expect tab.is_disabled("Undo")
+}
