@@ -63,6 +63,12 @@ main { display: grid; grid-template-columns: minmax(0, 9fr) minmax(0, 11fr); gap
 }
 
 @media (max-height: 560px) { .pinned { position: static; } }
+
+/* On a phone that's on its side, what Undo says would cover the button before its next press. */
+@media (width <= 900px) and (orientation: landscape) {
+  .museum:has(.pinned) .toasts { --toasts-inset: auto auto 1rem 1rem; max-width: 50vw; }
+}
+
 @media (min-width: 901px) and (min-height: 740px) { .gallery { position: sticky; top: 12px; } }
 
 /* At the end, her shadow stays in view, beside or above whichever decade is being read. */

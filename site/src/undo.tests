@@ -1,5 +1,7 @@
 import test_tabs { BrowserTab, css, open_tab }
-import ./playing { exhibit, fill_case, make, note, pick, prodigy, prodigy_ids, resume, scented_ids }
+import ./playing {
+  is_on_screen, exhibit, fill_case, make, note, pick, prodigy, prodigy_ids, resume, scented_ids,
+}
 
 with test_tabs
 
@@ -243,4 +245,84 @@ test "moves that are heard of late leave nothing to undo, even if they cancel ou
   _ = change_unheard(tab, "[53,48]", "[48]")
   tab.store(:local, "game", was)
   expect tab.is_disabled("Undo")
+}
+
+// Whether the focus is by the case, where it can be seen.
+fn is_focus_kept(tab: BrowserTab, width: Int, height: Int) -> Bool {
+  tab.is_focused(css(".case .actions"))
+    and is_on_screen(tab.bounding_box(css(":focus")), width, height)
+}
+
+test "on a phone, Undo stays in view, and Enter takes back sixty moves without losing the focus" {
+  set_time_limit(240s)
+  tab = open_game()
+  tab.resize(390, 800)
+  for _ in 0..60 { tab.click(css(".object b", text: "Medal, 1919")) }
+  tab.focus("Undo")
+  tab.scroll_by(css("body"), 0, 5000)
+  last_tag = css(".objects li:last-child .tag")
+  expect is_on_screen(tab.bounding_box(last_tag), 390, 800)
+  for button in ["Undo", css(".open")] { expect is_on_screen(tab.bounding_box(button), 390, 800) }
+  expect not tab.overflows_horizontally(css("html"))
+  for press in 0..60 {
+    expect tab.is_focused("Undo")
+    tab.press("enter")
+    expect in_case(tab) == if press % 2 == 0 { "1919" } else { "" }
+  }
+
+  expect tab.is_disabled("Undo") and is_focus_kept(tab, 390, 800)
+  expect is_on_screen(tab.bounding_box(last_tag), 390, 800)
+}
+
+test "however Undo comes to be disabled, the focus stays by it, and another press does nothing" {
+  set_time_limit(120s)
+  cause = each("last press", "other tab", "catching up")
+  tab = open_game()
+  tab.resize(1280, 720)
+  resume(tab, prodigy_ids, 0, "arranging")
+  make(tab, :take_out)
+  if cause != "last press" { pick(tab, "Medal, 1919") }
+  tab.focus("Undo")
+  match cause {
+    "other tab" => note(open_game(), "1910s", "Fame")
+    "catching up" => _ = change_unheard(tab, "36,53]", "36,20]")
+    else => {}
+  }
+
+  if cause != "other tab" { tab.press("space") }
+  expect tab.is_disabled("Undo") and is_focus_kept(tab, 1280, 720)
+  game = tab.stored(:local, "game")
+  tab.press("enter")
+  expect tab.stored(:local, "game") == game
+  tab.press("tab")
+  expect tab.is_focused("Open the doors")
+}
+
+test "Undo and the doors are in view with the case, and a press neither moves nor covers them" {
+  set_time_limit(120s)
+  (width, height) = each((390, 800), (1280, 720), (320, 640), (844, 390), (568, 320))
+  tab = open_game()
+  tab.resize(width, height)
+  fill_case(tab, prodigy)
+  for scroll in [-5000.0, 150.0, 250.0, 5000.0] {
+    tab.scroll_by(css("body"), 0, scroll)
+    if height > 560 and is_on_screen(tab.bounding_box(css(".case ul")), width, height) {
+      for button in ["Undo", "Open the doors"] {
+        expect is_on_screen(tab.bounding_box(button), width, height)
+      }
+    }
+  }
+
+  tab.hover("Undo")
+  place = tab.bounding_box("Undo")
+  for _ in 0..6 {
+    tab.click("Undo")
+    expect tab.bounding_box("Undo") == place
+    for toast in tab.bounding_boxes(css(".toast")) {
+      expect is_on_screen(toast, width, height)
+        and not toast.overlaps(tab.bounding_box(css(".case")))
+    }
+  }
+
+  expect in_case(tab) == "" and not tab.overflows_horizontally(css("html"))
 }

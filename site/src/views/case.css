@@ -10,7 +10,7 @@ li :global(canvas) { width: calc(var(--place-height, 60px) - 20px); }
 
 .actions { display: flex; flex: 1 1 150px; gap: 8px; min-width: 0; border-radius: var(--radius); }
 .actions:focus-visible { outline: 2px solid var(--lamplight); outline-offset: 2px; }
-.actions button { min-height: 42px; padding: 0 6px; font-size: 1.05rem; line-height: 1.1; }
+.actions button { min-height: 42px; padding: 0 4px; font-size: clamp(0.9rem, 3.7vw, 1.05rem); line-height: 1.1; }
 .open { flex: 1 1 0; min-width: 0; white-space: normal; }
 
 /* Two quick taps are two presses, and not a zoom. */
