@@ -8,6 +8,16 @@ import ./years { Decade }
 pub type Undoable = put_in(ObjectId) | take_out(ObjectId) | note(Decade, Theme?)
 
 pub fn after(take game: Saved, move: Undoable) -> Saved {
+  // The move is made wherever the rules of the case allow it.
+  spec was = old game.curation
+  claim match move {
+    :put_in(id) => if was.phase == :arranging and was.shown.size < 6 and was.owns(id) {
+      result.curation.shown.has(id)
+    }
+    :take_out(id) => if was.phase == :arranging { not result.curation.shown.has(id) }
+    :note(decade, theme) => result.guesses[decade] == theme
+  }
+
   match move {
     :put_in(id) => _ = game.curation.put_in(id)
     :take_out(id) => game.curation.take_out(id)
