@@ -19,6 +19,7 @@ one has been tried only in Chromium.
    look like something that they weren't.
 2. Click six objects to put them in the case, and click one again to take it out. The shadow and
    the story under it follow each choice. What the story can't explain is left lying beside her.
+   "Undo" takes back a choice or a note.
 3. Open the doors. People who knew her object to what's wrong, and give you keepsakes. The crowd's
    remarks say what each object was taken to mean. At the first two openings, each guest with no
    objection signs the visitors' book, and in the storeroom you can spend signatures on hints.
@@ -129,6 +130,17 @@ above allow it, that it's charged at its price out of what's left, and that aski
 away is refused. That a reload, a double click or a second tab neither refunds a hint nor charges
 twice is only tested, and rests on the move being saved (see Decisions).
 
+**What Undo takes back, it takes back exactly.** It's proved that a move that changes the case or a
+note becomes the next to be taken back, to just the game that it was made in, and that one that
+changes nothing is never listed. Going back is proved to change only the one object or note that the
+move names, and never the hints, the exhibitions or the dancer. That the page lists each move, saves
+the result and says the right words is only tested.
+
+**Undo never overwrites a move made in another tab.** It's proved that a move can be taken back only
+from the very game that it left. That the tab checks its game against the newest save, and forgets
+its moves once another tab has made one, is only tested. As with any move, the browser can lose one
+of two that are saved by different tabs within a few milliseconds.
+
 **A hint comes within a second.** That's only measured. The search's steps were counted for an empty
 case in all 99,999 bequests, and for awkward full ones in 800. The longest that were found are in
 rules/nearest.tests, and one of them, from bequest 1110, took about 60 ms in Chromium on a server.
@@ -192,6 +204,13 @@ were judged by eye, as was the sense of the tags.
 - A hand-edited save with an impossible earlier case is scored as it stands. Its hints are listed
   and charged as they stand too.
 - A browser's tabs share one game. A move in a tab that has fallen behind only brings it up to date.
+- A tab that's never told of another's moves goes by the save alone. So if those moves leave the game
+  exactly as it was, the tab isn't behind, and can still undo its own. Damage to the save isn't a
+  move either.
+- Undo is there only while the case is being arranged. When it's disabled, the focus goes to the
+  group that it shares with "Open the doors", where another press does nothing.
+- What Undo took back is said in a toast. On a phone that's on its side, the storeroom's toasts are
+  on the left, clear of the button.
 
 ## The code
 
@@ -199,9 +218,11 @@ In site/src, rules/ has the rules and their claims, with no vars or views, and r
 lemmas about the search for the nearest just case. lives/ has the written chapters and the
 generator, and words/ has what people say. paint/ draws, views/ has the markup, and game.stet has
 the state. A saved game holds the bequest's number, and not its life. It holds each hint with its
-answer, but no signatures, which are worked out from the exhibitions.
+answer, but no signatures, which are worked out from the exhibitions, and no list of moves.
 
 The page uses Stet's look, tabs, dialogs, toasts and data table. It leaves extra/sortable, because
 the order of the case means nothing and a click is all that's needed, and tooltips, because the tags
 have to be readable side by side and on a touch screen. The notice of a lost game isn't a toast,
-because one that stays covers the handbook's Close button on a phone.
+because one that stays covers the handbook's Close button on a phone. It leaves extra/undo, which
+can't show its last step without taking it. Here that step decides whether the button is enabled,
+has to stay if the press is refused, and is what the claims are about.
