@@ -63,21 +63,24 @@ The result of Undo is saved like any move, and in a tab that has fallen behind i
 
 ## The rules, and how each is kept
 
-The proofs cover rules/ and the generator, for calls that return. They don't show that nothing
-panics, and they stop short of game.stet and the views, which pass the rules their values and show
-the answers.
+The proofs are about the rules and the making of lives. They don't rule out a crash or a hang, and
+they don't cover the page, which hands the rules their values and shows the answers.
+
+Nothing about saving, reloading or other tabs is proved, so the limits on exhibitions and signatures
+rest on each move being saved. One can be lost if two tabs save within a few hundredths of a second.
+And if a tab's save fails and another tab then moves, the first can go on with a game of its own
+that's never saved (bug 1 in REVIEWS.md).
 
 **Visitors go only by the displayed objects and their dates.** It's proved that they see every
 object in the case, and that two cases with the same kinds and years are read alike, whatever the
 lives and tags behind them. It's proved that the order of the case makes no difference either.
 
-**They choose the story that explains the most.** It's proved that a story *explains* just those
-objects that suggest its theme for their decade, that no story explains more than the chosen one,
-and that none that explains as many is simpler or comes earlier in the list. It's also proved that
-they follow that story in every decade, unless the decade has objects and the story explains none of
-them, and that they then take the earliest at face value, with a tie settled as under Decisions. A
-story is *simpler* if it changes theme less often, and that count is proved. Each story's themes are
-only tested, for all eight.
+**They choose the story that explains the most.** A story *explains* an object that suggests, even
+at a stretch, the story's theme for that decade. A tie goes to the story that changes theme least
+often, and then to the first in the list. Visitors follow their story in every decade, except one
+that has objects of which it explains none. There they take the earliest at face value, with a tie
+settled as under Decisions. All of that is proved. Each story's themes are only tested, for all
+eight.
 
 **Every object belongs to one real event.** The types give each object exactly one of the life's 24
 events, from which it takes its date, and give a life sixty objects and five keepsakes. That's
@@ -118,28 +121,27 @@ ending's score and verdict are tested at each of the nine.
 **A hint is true, and names only what the museum has.** It's proved that the search returns a just
 case of the museum's own objects whenever there is one, that no other is fewer swaps away, and that
 it wins both tie-breaks. It's proved that each answer is true of that case, or of the decade that
-was asked about, when it's given. The swap that's named can be made, and leaves the case one swap
-nearer to a just one than it was to any. "What might have been" is proved to be that same case, for
-just those finished games that score under eight. The answers' words and their marks are only
-tested.
+was asked about, when it's given. The swap that's named can be made, and brings you one swap nearer
+to a just case. It's proved that "What might have been" is the just case nearest to your last, and
+that there's one to show only if a finished game scores under eight. The answers' words, and the
+marks on those that are out of date, are only tested.
 
 **You never spend more signatures than you've earned.** It's proved that a guest signs just when
 they're at the first or second opening and visitors have all of their years right, and that a later
 exhibition takes no signature away. It's proved that a question is answered exactly when the rules
 above allow it, that it's charged at its price out of what's left, and that asking it again straight
 away is refused. That a reload, a double click or a second tab neither refunds a hint nor charges
-twice is only tested, and rests on the move being saved (see Decisions).
+twice is only tested.
 
-**What Undo takes back, it takes back exactly.** It's proved that a move that changes the case or a
-note becomes the next to be taken back, to just the game that it was made in, and that one that
-changes nothing is never listed. Going back is proved to change only the one object or note that the
-move names, and never the hints, the exhibitions or the dancer. That the page lists each move, saves
-the result and says the right words is only tested.
+**What Undo takes back, it takes back exactly.** Undo keeps a list of your moves, each with the game
+as it was before. It's proved that the newest comes off first, and that a move that changes nothing
+is never listed. It's proved that the earlier game differs only in the one object or note, and never
+in the hints, the exhibitions or the dancer. That the page lists each move, puts the earlier game
+back and says the right words is only tested.
 
-**Undo never overwrites a move made in another tab.** It's proved that a move can be taken back only
-from the very game that it left. That the tab checks its game against the newest save, and forgets
-its moves once another tab has made one, is only tested. As with any move, the browser can lose one
-of two that are saved by different tabs within a few milliseconds.
+**Undo never overwrites a move made in another tab.** That's only tested. A tab checks its game
+against the newest save, and forgets its moves once another tab has made one. What's proved is that
+a move can be taken back only while the tab's own copy of the game is just as that move left it.
 
 **A hint comes within a second.** That's only measured. The search's steps were counted for an empty
 case in all 99,999 bequests, and for awkward full ones in 800. The longest that were found are in
