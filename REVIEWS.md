@@ -69,3 +69,98 @@ it, so the medal stayed out and the focus fell to the page's body. The button mo
 - A save that was cut short or cleared during play, and one with impossible earlier exhibitions.
 
 No other browser, real phone or screen reader was tried.
+
+## 2027-01-08, at 581b561 (a second look)
+
+This review looked where the one above didn't: short windows, the keyboard, the painted words, the
+bequest dialog, and things that the browser does to a page. It found three more bugs, all seen in
+the built page in Chromium, and numbered on from those above. None breaks a claim. The code hasn't
+changed, so bugs 1 and 2 are still open.
+
+### Bugs
+
+**3. On a phone that's on its side, buying a hint scrolls its answer off the screen, and a second
+try can buy another hint.**
+
+Input: a touch screen of 852×340, and this save, which has 5 signatures:
+
+    {"bequest":1,"curation":{"shown":[53,48,30,46,17,36],"exhibitions":[[53,48,30,46,17,36],[53,48,30,46,17,36]],"phase":"arranging"}}
+
+Scroll to the foot of the page, and tap "What should I change?" 10 pixels below its middle. Tap the
+same spot again a second and a half later, as one would if nothing seemed to have happened.
+
+The right answer: the answer comes into view, as it does at 901×340 and 390×800, and 2 signatures
+are left. The player has paid for it, and README.md provides for a phone on its side.
+
+What it did: the page scrolled 72 pixels the wrong way. The answer lay 374 to 410 pixels down a
+screen of 340, so it took a scroll by hand to find it. "Which story?" had slid under the finger, so
+the second tap bought that too, and left 0. Undo can't take a hint back. A quick double tap was
+charged only once. The answer was also wholly off screen at 863×360 and 800×300, and half off at
+844×390.
+
+The keyboard goes wrong in the storeroom at such sizes too, which a laptop reaches by zooming in.
+At 844×390, Page Down and Space scroll 1 pixel a press, where Space scrolls 360 at 915×412. At
+683×325 it's 9 pixels. At 852×340, Tab leaves only the top 28 pixels of the focused object on
+screen, out of 159, so its tag can't be read.
+
+**4. After the browser's graphics are reset, the objects in the case have no pictures.** This is
+minor, since a reload mends it.
+
+Input: start Chromium with accelerated canvases (`--enable-gpu --use-gl=angle
+--use-angle=swiftshader --enable-unsafe-swiftshader --ignore-gpu-blocklist
+--enable-gpu-rasterization`), and load a game with the Prodigy case. Send the DevTools command
+`Browser.crashGpuProcess`, which stands in for a graphics driver's restart.
+
+The right answer: every picture comes back, as the large one does.
+
+What it did: the six places in the case, the tops of the boxes and the open box's objects all went
+blank. A box that was opened afterwards had its pictures, but the case and the tops stayed blank.
+The case's buttons then show only a year, so two objects of one year can't be told apart.
+
+**5. In a light high-contrast theme, a chosen object's name can't be read.** This is minor.
+
+Input: emulate `forced-colors: active` with a light scheme. Put in Empty purse 1960, and note the
+1910s as Fame.
+
+The right answer: that text is as readable as the rest, which is black on white.
+
+What it did: "Empty purse, 1960" was near-white on cream. The open box's "no note" was black on dark
+green. In "How visitors think", no label was filled, though its foot says "A filled label agrees
+with your notes." A chosen object's name was readable with a dark scheme.
+
+### For the owner to decide
+
+- **Should a note that's chosen by keyboard be one move?** Each key that changes the list is a move.
+  With no note, type "Pain" into it, or press Down five times, and then press Undo. The note becomes
+  "poverty?", which the player only passed on the way.
+- **Will the game share a site with other pages?** It saves under the key "game", and takes an
+  object with none of its fields for a new game. When another page of the site saved
+  `{"level":3,"score":900}` there, an open tab went from the second exhibition of bequest 42 to an
+  empty bequest 1, with no notice. A save with "curation" misspelled also opens with no notice, and
+  the next move replaces it, keeping its text as "game.replaced". README.md says that a game that
+  can't be read "is never replaced in silence".
+- **Is it all right that a browser's crash takes back the last moves?** When Chromium was killed 1
+  or 4 seconds after a hint, the hint's 2 signatures were back at the next start. After 10 seconds
+  they weren't. Stet's guide to storage allows for up to a minute, and README.md doesn't mention it.
+- **Should "Another dancer" say which numbers it takes?** For 0 or 100000, the field turns red and
+  the button is disabled, with no reason given. The code's "Choose a number from 1 to 99999." wasn't
+  shown, even after Enter or Tab.
+
+### Tried, with nothing found
+
+- The words on the canvas, which no test reads. In five random bequests and cases, the six bubbles
+  matched "Overheard", and the caption matched the story. Bequest 1's nine ending captions were right.
+- A click or tap on each of the pile's six objects, at four sizes. Each took out the right one.
+- 24 ways to write a bequest's number, such as "020", "1,000", "2e1" and Arabic digits. Each started
+  the bequest that was meant, or was refused with the game kept.
+- 300 bequests in one tab. Each had sixty differently named objects, in the right boxes and order,
+  with no blank left in a tag. Neither they nor three minutes of the ending's tour took the
+  script's memory past 5 MB.
+- Leaving the page and coming Back, with and without the browser's page cache. No note changed.
+- Filling the case and pressing Undo with storage blocked altogether.
+- Holding Enter on an object in the case, a question, and each button that leads to the next phase
+  or bequest. Each acted once.
+- Tab and Shift+Tab through the storeroom at twelve sizes, with nothing hidden but as in bug 3.
+  Tapping objects in at seven sizes, where none moved more than a pixel under the finger.
+
+No other browser, real phone, real high-contrast desktop or screen reader was tried.
