@@ -1,4 +1,5 @@
 // What becomes of moves that couldn't be saved, once another tab moves or there's room again.
+import json
 import test_tabs { BrowserTab, css, open_tab }
 import ./playing { fill_case, note, pick, prodigy, resume, scented_ids }
 
@@ -88,4 +89,130 @@ test "with no other tab, unsaved moves are saved with the next one" {
   pick(tab, "Red flag, 1956")
   tab.reload()
   expect in_case(tab) == "1919 1922 1933 1941 1956"
+}
+
+// What can happen to a tab and its storage. The Bools say whether the tab hears of it.
+type Event =
+  | click
+  | undo
+  | click_with_no_room
+  | other_moves(Bool)
+  | other_moves_and_undoes
+  | damage(Bool)
+  | reload
+
+type Events = List<Event> where it.size <= 8
+
+// What the player should find, going by the ticket and README.md. A game is its case's years.
+type Model {
+  shown: List<Int> = [],
+  saved: List<Int> = [],
+  // The save as the tab last read or wrote it.
+  known: List<Int> = [],
+  earlier: List<List<Int>> = [],
+  is_damaged: Bool = false,
+  is_told_of_damage: Bool = false,
+}
+
+fn Model.follow_save(edit self) { self = Model { shown: @saved, saved: @saved, known: @saved } }
+
+// Returns false if a move would only catch up, or bring up the notice of damage.
+fn Model.accepts_move(edit self) -> Bool {
+  if @is_damaged { return replace(edit @is_told_of_damage, true) }
+  if @saved != @known {
+    @follow_save()
+    return false
+  }
+
+  @is_told_of_damage = false
+  true
+}
+
+fn Model.save(edit self) {
+  self = Model { shown: @shown, saved: @shown, known: @shown, earlier: @earlier }
+}
+
+fn toggled(years: [Int], year: Int) -> List<Int> {
+  if years.has(year) { years.filter(it => it != year) } else { years + [year] }
+}
+
+// This tab only clicks the cane of 1910, and the other only the medal of 1919.
+fn save_of(years: [Int]) -> Text {
+  ids = json.encode(years.map(year => if year == 1910 { 19 } else { 53 }))
+  `{"bequest":1,"curation":{"shown":`
+    + ids
+    + `,"exhibitions":[],"phase":"arranging"},`
+    + `"guesses":[null,null,null,null,null,null,null,null],"hints":{"given":[]}}`
+}
+
+fn act_out(tab: BrowserTab, edit model: Model, event: Event) {
+  match event {
+    :click | :click_with_no_room => {
+      tab.set_storage_full(event == :click_with_no_room)
+      tab.click(css(".object b", text: "Cane, 1910"))
+      tab.set_storage_full(false)
+      if not model.accepts_move() { return }
+      model.earlier.push(model.shown)
+      model.shown = toggled(model.shown, 1910)
+      if event == :click { model.save() }
+    }
+    :undo => {
+      if model.earlier.is_empty() { return }
+      tab.click("Undo")
+      if not model.accepts_move() { return }
+      model.shown = model.earlier.pop() else panic("there was a move to undo")
+      model.save()
+    }
+    :other_moves(is_heard) => {
+      (model.saved, model.is_damaged) = (toggled(model.saved, 1919), false)
+      tab.store(:local, "game", save_of(model.saved), is_heard: is_heard)
+      if is_heard { model.follow_save() }
+    }
+    :other_moves_and_undoes => {
+      tab.store(:local, "game", save_of(toggled(model.saved, 1919)), is_heard: false)
+      tab.store(:local, "game", save_of(model.saved))
+      model.follow_save()
+    }
+    :damage(is_heard) => {
+      tab.store(:local, "game", "Nives", is_heard: is_heard)
+      model.is_damaged = true
+      if is_heard { model.is_told_of_damage = true }
+    }
+    :reload => if not model.is_damaged {
+      tab.reload()
+      model.follow_save()
+    }
+  }
+}
+
+// It begins with a save that fails, and ends with two clicks, of which at least one is accepted.
+fn expect_as_modelled(events: [Event]) {
+  tab = open_game()
+  tab.store(:local, "game", save_of([]))
+  var model = Model {}
+  for event in [Event.click_with_no_room] + events + [Event.click, :click] {
+    act_out(tab, edit model, event)
+    expect in_case(tab) == model.shown.map(year => "{year}").join(" ")
+    expect tab.is_disabled("Undo") == model.earlier.is_empty()
+    expect tab.stored(:local, "game")
+      == if model.is_damaged { "Nives" } else { save_of(model.saved) }
+  }
+}
+
+test "whatever follows a failed save, the saved game wins and each accepted move is saved" {
+  set_time_limit(120s)
+  event = each(
+    Event.undo,
+    :other_moves(true),
+    :other_moves(false),
+    :other_moves_and_undoes,
+    :damage(true),
+    :damage(false),
+  )
+  expect_as_modelled([event])
+}
+
+test "the same holds for any run of failures, other tabs' moves and damage" (events: Events) {
+  set_time_limit(120s)
+  expect_as_modelled(events)
 }
