@@ -1,4 +1,5 @@
 // The page's state. The game is saved in the browser after every move.
+import browser
 import json
 import storage
 import widgets/toasts
@@ -18,13 +19,49 @@ const save_key = "game"
 var past = History()
 live saved = storage.slot(save_key, Saved {}, on.outside_change: @past = History())
 
+// Once a save has failed, `saved` holds this tab's own game and no longer looks at the storage.
+// This slot is never written, so it always does.
+live stored = storage.slot(save_key, Saved {})
+
+// The save that this tab's unsaved moves were made on top of.
+var built_on: Saved? = none
+
 // The slot misses another tab's moves if they've cancelled out by the time that it looks.
 live other_tabs = storage.watch(save_key, on.outside_change: hear_other_tab())
 
 // Damage to the save isn't a move, and this tab goes on with its game.
 fn hear_other_tab() {
+  read_save()
+  if not @stored.is_unreadable { @past = History() }
+}
+
+// Moves that cancel out still win over unsaved ones. `other_tabs` can't be trusted with that, since
+// it also runs when nobody has moved, as after Back.
+task give_way_to_other_tabs {
+  window.on_storage(event => if event.key == save_key {
+    if not read_save() { drop_unsaved() }
+  })
+
+  await until false
+}
+
+// Returns true if another tab's move has taken the place of this one's unsaved moves.
+fn read_save() -> ignorable Bool {
   @saved.read_again()
-  if not @saved.is_unreadable { @past = History() }
+  @stored.read_again()
+  @stored.found != @built_on and drop_unsaved()
+}
+
+// A save that's damaged or gone has no game to give way to.
+fn drop_unsaved() -> ignorable Bool {
+  if not @saved.has_failed or @stored.is_unreadable { return false }
+  newest = @stored.found else return false
+  (@built_on, @past) = (newest, History())
+
+  // This writes what's there already, and is the only way to have the slot follow the storage
+  // again.
+  @saved.set(newest)
+  true
 }
 
 pub live bequest = @saved.value.bequest
@@ -76,9 +113,9 @@ pub var loss_notice: Text? = none
 
 // A tab that has already read a game keeps it if the save is damaged later.
 task announce_loss {
-  restart on @saved.is_unreadable
+  restart on @stored.is_unreadable
 
-  @loss_notice = if not @saved.is_unreadable {
+  @loss_notice = if not @stored.is_unreadable {
     none
   } else if @saved.found is none {
     "Your saved game couldn't be read, so this is a new one."
@@ -92,31 +129,36 @@ pub fn dismiss_loss() { @loss_notice = none }
 // Every move goes through here. If this tab hasn't heard of another's latest moves, it only catches
 // up, since the player chose this one for a different game, and the result is false.
 fn play(move: pure fn(edit Saved)) -> ignorable Bool {
-  (seen, was_unreadable) = (@saved.value, @saved.is_unreadable)
-  @saved.read_again()
+  (seen, was_unreadable) = (@saved.value, @stored.is_unreadable)
+  has_given_way = read_save()
 
   // The player has to see the notice before a move can replace the save.
-  if @saved.is_unreadable and not was_unreadable { return false }
+  if @stored.is_unreadable and not was_unreadable { return false }
 
-  was_played = @saved.change(newest => {
-    if newest != seen { return false }
-    move(edit newest)
-    true
-  })
-
-  if not was_played {
+  if has_given_way or @saved.value != seen {
     toasts.show("This game has moved on in another tab, so have another look.")
-  } else if was_unreadable {
+    return false
+  }
+
+  var next = copy seen
+  move(edit next)
+  @built_on = @stored.found
+
+  // After a failure, `change` wouldn't write over a save that has since been damaged or removed.
+  if @saved.has_failed { @saved.set(next) } else { @saved.change(it => it = copy next) }
+  if was_unreadable {
     dismiss_loss()
     replace_unreadable()
   }
 
-  was_played
+  true
 }
 
-// The slot does this by itself, unless the move changed nothing, as when bequest 1 is chosen again.
+// The slot does this by itself, unless the game is the one that it last read, as when bequest 1 is
+// chosen again.
 fn replace_unreadable() {
-  if not @saved.is_unreadable or @saved.has_failed { return }
+  @stored.read_again()
+  if not @stored.is_unreadable or @saved.has_failed { return }
   is_kept = Storage.set(:local, "{save_key}.unread", Storage.get(:local, save_key))
   if is_kept { _ = Storage.set(:local, save_key, json.encode(@saved.value)) }
 }

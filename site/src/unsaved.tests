@@ -1,5 +1,6 @@
 // What becomes of moves that couldn't be saved, once another tab moves or there's room again.
 import json
+import random
 import test_tabs { BrowserTab, css, open_tab }
 import ./playing { fill_case, note, pick, prodigy, resume, scented_ids }
 
@@ -91,6 +92,37 @@ test "with no other tab, unsaved moves are saved with the next one" {
   expect in_case(tab) == "1919 1922 1933 1941 1956"
 }
 
+test "unsaved moves outlast damage to the save, or its removal, and are then saved" {
+  set_time_limit(120s)
+  (left, is_heard) = (each(some("Nives"), none), each(true, false))
+  tab = open_game()
+  pick(tab, "Medal, 1919")
+  pick_unsaved(tab, "Stained shoes, 1922")
+  tab.store(:local, "game", left, is_heard: is_heard)
+  if left is not none {
+    if not is_heard { pick(tab, "X-ray, 1933") }
+    expect tab.has_text(css(".loss p"), "this tab is going on with the one that it had")
+  }
+
+  // One of these moves goes back to the game that was last saved.
+  (name, years) = each(("X-ray, 1933", "1919 1922 1933"), ("Stained shoes, 1922", "1919"))
+  pick(tab, name)
+  tab.reload()
+  expect in_case(tab) == years and tab.stored(:local, "game.unread") == left
+}
+
+test "a warning that was dismissed comes back if saving fails again after catching up" {
+  set_time_limit(120s)
+  (other, tab) = (open_game(), open_game())
+  pick_unsaved(tab, "X-ray, 1933")
+  tab.click("Dismiss")
+
+  // This is the very move that couldn't be saved.
+  pick(other, "X-ray, 1933")
+  expect tab.is_disabled("Undo") and not tab.is_visible(warning)
+  pick_unsaved(tab, "Medal, 1919")
+}
+
 // What can happen to a tab and its storage. The Bools say whether the tab hears of it.
 type Event =
   | click
@@ -101,7 +133,17 @@ type Event =
   | damage(Bool)
   | reload
 
-type Events = List<Event> where it.size <= 8
+const all_events: List<Event> = [
+  :click,
+  :undo,
+  :click_with_no_room,
+  :other_moves(true),
+  :other_moves(false),
+  :other_moves_and_undoes,
+  :damage(true),
+  :damage(false),
+  :reload,
+]
 
 // What the player should find, going by the ticket and README.md. A game is its case's years.
 type Model {
@@ -175,8 +217,10 @@ fn act_out(tab: BrowserTab, edit model: Model, event: Event) {
     }
     :damage(is_heard) => {
       tab.store(:local, "game", "Nives", is_heard: is_heard)
+
+      // A browser tells nobody of a write that changes nothing.
+      if is_heard and not model.is_damaged { model.is_told_of_damage = true }
       model.is_damaged = true
-      if is_heard { model.is_told_of_damage = true }
     }
     :reload => if not model.is_damaged {
       tab.reload()
@@ -201,18 +245,18 @@ fn expect_as_modelled(events: [Event]) {
 
 test "whatever follows a failed save, the saved game wins and each accepted move is saved" {
   set_time_limit(120s)
-  event = each(
-    Event.undo,
-    :other_moves(true),
-    :other_moves(false),
-    :other_moves_and_undoes,
-    :damage(true),
-    :damage(false),
-  )
-  expect_as_modelled([event])
+  expect_as_modelled([each(all_events)])
 }
 
-test "the same holds for any run of failures, other tabs' moves and damage" (events: Events) {
-  set_time_limit(120s)
+// Opening a page takes far longer than an event does, so there are a few long runs.
+test "the same holds for a long run of failures, other tabs' moves and damage" {
+  set_time_limit(240s)
+  var rng = random.new(each(1, 2, 3, 4))
+  var events = List<Event>()
+  for _ in 0..25 {
+    events.push(:click_with_no_room)
+    for _ in 0..=rng.below(3) { events.push(all_events[rng.below(all_events.size)]) }
+  }
+
   expect_as_modelled(events)
 }
