@@ -99,3 +99,6 @@ pub fn is_on_screen(box: BoundingBox, width: Int, height: Int) -> Bool {
     and box.x + box.width <= F64(width)
     and box.y + box.height <= F64(height)
 }
+
+// How far down the page has been scrolled.
+pub fn scrolled(tab: BrowserTab) -> F64 { -tab.bounding_box(css("html")).y }
