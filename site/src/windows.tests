@@ -86,3 +86,93 @@ test "each of the 1910s' objects is wholly in view when the keyboard reaches it"
   tab.scroll_by(css("body"), 0, 5000)
   expect is_on_screen(tab.bounding_box(css(".case")), width, height) == (height == 800)
 }
+
+// The narrowest and the widest of each layout, as short as that layout comes, and some usual ones.
+const windows: List<(Int, Int)> = [
+  (568, 300), (900, 300), (900, 560), (568, 561), (900, 561), (901, 300), (1920, 300), (320, 640),
+  (768, 1024), (1536, 740),
+]
+
+// The top of the part of the window that the case leaves for the storeroom.
+fn clear_from(tab: BrowserTab) -> F64 {
+  (stage, storeroom) = (tab.bounding_box(css(".stage")), tab.bounding_box(css(".storeroom")))
+  if stage.x + stage.width <= storeroom.x { 0.0 } else { max(stage.y + stage.height, 0.0) }
+}
+
+// Taps a question twice, after scrolling it as near as the page allows to one end of the clear
+// part.
+fn tap_twice(tab: BrowserTab, question: Str, is_at_top: Bool, width: Int, height: Int) {
+  tab.scroll_by(css("body"), 0, 5000)
+  wanted = if is_at_top { clear_from(tab) - 20.0 } else { F64(height) - 22.0 }
+  tab.scroll_by(css("body"), 0, tab.bounding_box(question).y - wanted)
+  button = tab.bounding_box(question)
+  for _ in 0..2 {
+    tap_at(tab, button.x + 30.0, button.y + if is_at_top { 32.0 } else { 10.0 })
+    expect tab.count(css(".answer")) == 1
+    expect is_in_view(tab, css("#answers li"), width, height)
+    wait(1.5s)
+  }
+}
+
+test "wherever a question is tapped, its answer is in view, and the same spot buys no other" {
+  set_time_limit(240s)
+  (width, height) = each(windows)
+  tab = open_touch_screen(width, height)
+  resume(tab, scented_ids, 2, "arranging")
+  unspent = tab.stored(:local, "game")
+  tab.click(css(".carton", text: "1960s"))
+  for (question, left) in [("What were these years about?", 4), (story, 3), (swap, 2)] {
+    for is_at_top in [true, false] {
+      tap_twice(tab, question, is_at_top, width, height)
+      expect tab.is_visible("Signatures to spend: {left}")
+      tab.store(:local, "game", unspent)
+    }
+  }
+}
+
+test "an answer isn't hidden by what Undo said, or by the warning that it couldn't be saved" {
+  set_time_limit(120s)
+  (width, height) = each((568, 300), (900, 561), (390, 800), (1280, 720))
+  tab = open_touch_screen(width, height)
+  resume(tab, scented_ids, 2, "arranging")
+  tab.click("Take out Medal, 1919")
+  tab.click("Undo")
+  for question in [story, swap] {
+    tab.set_storage_full(question == swap)
+    tab.press_in(question, "enter")
+    expect tab.count(css(".toast")) == 1
+    expect is_in_view(tab, css("#answers li:first-child"), width, height)
+  }
+}
+
+// Bequest 2's 1950s have an object as tall as any in the first seventy bequests.
+test "in any window, the keyboard pages by half of the clear part, and shows each object whole" {
+  set_time_limit(240s)
+  (width, height) = each(windows)
+  tab = open_touch_screen(width, height)
+  resume(tab, scented_ids, 2, "arranging", bequest: 2)
+  tab.scroll_by(css("body"), 0, 5000)
+  (foot, clear) = (scrolled(tab), F64(height) - clear_from(tab))
+  for key in ["pagedown", "space"] {
+    tab.scroll_by(css("body"), 0, -5000)
+    expect distance_scrolled_by(tab, key) >= min(clear / 2.0, foot)
+  }
+
+  tab.click(css(".carton", text: "1950s"))
+  expect_objects_in_view(tab, width, height)
+}
+
+test "in the smallest window, neither notice covers the object that the keyboard reaches" {
+  set_time_limit(120s)
+  tab = open_touch_screen(568, 300)
+  tab.click(css(".object b", text: "Cane, 1910"))
+  if each(true, false) {
+    tab.store(:local, "game", "Nives")
+  } else {
+    tab.set_storage_full(true)
+    tab.click(css(".object b", text: "Medal, 1919"))
+  }
+
+  expect tab.count(css(".loss .alert, #notices > *")) == 1
+  expect_objects_in_view(tab, 568, 300)
+}
