@@ -25,8 +25,9 @@ h1, h2, h3 { font-weight: 400; letter-spacing: 0; }
 main { display: grid; grid-template-columns: minmax(0, 9fr) minmax(0, 11fr); gap: 24px; align-items: start; }
 .gallery, .stage { display: grid; gap: 12px; }
 
-/* The focus stays clear of the notice about a lost game. */
+/* The focus stays clear of the notices about a lost game and a failed save. */
 :where(html:has(.loss p)) { scroll-padding-top: 80px; }
+html:has(#notices > *) { scroll-padding-bottom: 70px; }
 
 /* Each theme has one color, wherever it's named. */
 .theme-fame { --theme: #f2c75c; }
@@ -43,15 +44,9 @@ main { display: grid; grid-template-columns: minmax(0, 9fr) minmax(0, 11fr); gap
 @media (max-width: 900px) {
   .museum { padding: 0 12px 24px; }
   main { grid-template-columns: minmax(0, 1fr); gap: 16px; }
-
-  /* The case stays in view while the boxes scroll, so that each choice can be seen to land. */
   .gallery { display: contents; }
-  html:has(.pinned) { scroll-padding-top: 46vw; }
 
   .pinned {
-    position: sticky;
-    top: 0;
-    z-index: 1;
     grid-template-columns: minmax(0, 11fr) minmax(0, 9fr);
     align-items: center;
     gap: 8px;
@@ -62,7 +57,13 @@ main { display: grid; grid-template-columns: minmax(0, 9fr) minmax(0, 11fr); gap
   }
 }
 
-@media (max-height: 560px) { .pinned { position: static; } }
+/* The case stays in view while the boxes scroll, so that each choice can be seen to land. Its
+   picture shrinks if it must, to leave room below for the tallest object. */
+@media (width <= 900px) and (height > 560px) {
+  html:has(.pinned) { --most-covered: calc(100vh - 250px); scroll-padding-top: calc(clamp(162px, 41.25vw, var(--most-covered)) + 6px); }
+  .pinned { position: sticky; top: 0; z-index: 1; }
+  .pinned .picture { width: 100%; max-width: calc((var(--most-covered) - 12px) * 4 / 3); margin-inline: auto; }
+}
 
 /* On a phone that's on its side, what Undo says would cover the button before its next press. */
 @media (width <= 900px) and (orientation: landscape) {

@@ -176,3 +176,36 @@ test "in the smallest window, neither notice covers the object that the keyboard
   expect tab.count(css(".loss .alert, #notices > *")) == 1
   expect_objects_in_view(tab, 568, 300)
 }
+
+test "an object in the case is wholly in view when Tab reaches it" {
+  set_time_limit(120s)
+  tab = open_touch_screen(844, 300)
+  resume(tab, scented_ids, 0, "arranging")
+  tab.focus("Another dancer")
+  for _ in 0..6 {
+    tab.press("tab")
+    expect is_on_screen(tab.bounding_box(css(".case li :focus")), 844, 300)
+  }
+}
+
+test "the room that was made for an answer goes once it's out of sight" {
+  set_time_limit(120s)
+  tab = open_touch_screen(568, 300)
+  resume(tab, scented_ids, 2, "arranging")
+  tap_twice(tab, story, false, 568, 300)
+  tab.scroll_by(css("body"), 0, -5000)
+  wait(1s)
+  (hints, storeroom) = (tab.bounding_box(css(".hints")), tab.bounding_box(css(".storeroom")))
+  expect hints.y + hints.height == storeroom.y + storeroom.height
+}
+
+// Settling the open box's note, or ending the notice of a lost game, pulls the questions upward.
+test "the same spot buys nothing more in a window that's too tall to scroll" {
+  set_time_limit(120s)
+  tab = open_touch_screen(1000, 1700)
+  resume(tab, scented_ids, 2, "arranging")
+  tab.click(css(".carton", text: "1960s"))
+  if each(false, true) { tab.store(:local, "game", "Nives") }
+
+  tap_twice(tab, "What were these years about?", true, 1000, 1700)
+}

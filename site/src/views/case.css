@@ -4,7 +4,7 @@ ul { display: grid; flex: 1 1 290px; grid-template-columns: repeat(var(--case-co
 li { display: grid; height: var(--place-height, 60px); margin: 0; }
 .vacant { place-items: center; border: 1px dashed #5c4d40; border-radius: 6px; color: #968573; }
 
-li button { display: grid; place-items: center; gap: 0; padding: 2px; border-radius: 6px; background: #2e231d; font-size: 0.8rem; line-height: 1; opacity: 1; }
+li button { display: grid; place-items: center; gap: 0; padding: 2px; border-radius: 6px; background: #2e231d; font-size: 0.8rem; line-height: 1; opacity: 1; scroll-margin-block: 6px; }
 li button:enabled:hover { background: #5a2a24; }
 li :global(canvas) { width: calc(var(--place-height, 60px) - 20px); }
 

@@ -2,10 +2,11 @@
 import ../game
 import ../rules/life { case_size }
 import ./pictures { ObjectPicture }
+import ./scrolling
 
 pub view Case() {
   <div class="case">
-    <ul aria-label="In the case" tabindex="-1">
+    <ul aria-label="In the case" tabindex="-1" on.focusin={scrolling.show_all_of_focus()}>
       for id in game.progress.shown {
         <li>
           <button

@@ -11,7 +11,7 @@ li { margin: 0; }
 .terms { font-size: 0.9rem; }
 .price { color: var(--foreground); }
 
-ol li { display: flex; flex-wrap: wrap; align-items: baseline; justify-content: space-between; gap: 2px 12px; padding: 6px 12px; border-radius: 6px; background: var(--baize); font-size: 1.05rem; scroll-margin-bottom: 12px; }
+ol li { display: flex; flex-wrap: wrap; align-items: baseline; justify-content: space-between; gap: 2px 12px; padding: 6px 12px; border-radius: 6px; background: var(--baize); font-size: 1.05rem; }
 .stale { font-size: 0.9rem; font-style: italic; }
 li:has(.stale) { background: none; box-shadow: inset 0 0 0 1px #5c4d40; }
 

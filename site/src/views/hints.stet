@@ -1,8 +1,10 @@
 // The signatures that there are to spend, the questions that they pay for, and the answers so far.
+import browser
 import ../game
 import ../rules/hints { Hint, Question, price }
 import ../rules/years { decade_name }
 import ../words/answers { asking, reason, reply, stale_mark }
+import ./scrolling { keep_room, place_of, trim_room }
 
 pub view HintDesk() {
   <section class="hints" aria-labelledby="signatures">
@@ -17,7 +19,7 @@ pub view HintDesk() {
     </ul>
     // The list is always there, so that a screen reader notices each answer that's added.
     <ol id="answers" aria-label="Answers, newest first" aria-live="polite" tabindex="-1">
-      for index, hint in reverse game.hints.given key index { <Reply index={index} hint={hint}/> }
+      for index, hint in reverse game.hints.given key index { <Reply hint={hint}/> }
     </ol>
   </section>
 }
@@ -27,9 +29,10 @@ view Offer(id: Literal, question: Question) {
 
   <li>
     <button
+      id="ask-{id}"
       disabled={refusal is not none}
       aria-describedby="terms-{id}"
-      on.click={ask(question, event)}
+      on.click={ask(question, "#ask-{id}", event.click_count)}
     >
       {asking(question)}
     </button>
@@ -44,18 +47,57 @@ view Offer(id: Literal, question: Question) {
   </li>
 }
 
-fn ask(question: Question, event: PointerEvent) {
+action ask(question: Question, button: Text, click_count: Int) {
+  overlap if running
+
   // The second half of a double click may have been meant for whatever was here before.
-  if event.click_count > 1 { return }
-  game.ask(question)
+  if click_count > 1 { return }
+  pressed = place_of(button) else return
 
   // This button is about to be disabled, so the focus moves to the answers.
-  Window.focus("answers")
-  Window.scroll_into_view("answer-{game.hints.given.size - 1}")
+  document.element("#answers").focus(prevent_scroll: true)
+  keep_room(F64(Window.size().1))
+  game.ask(question)
+  await next_draw()
+  show_answer(button, pressed.top)
+  trim_room()
 }
 
-view Reply(index: Int, hint: Hint) {
-  <li id="answer-{index}">
+// Scrolling just far enough to show the answer could bring another question under the finger. So
+// the button stays where it was pressed, if it can and the answer shows from there. Otherwise all
+// of the questions go past that spot, and the answer takes the button's place.
+fn show_answer(button: Str, pressed_at: F64) {
+  drift = (place_of(button) else return).top - pressed_at
+  var distance = drift
+  if place_of("#answers li") is some(answer) {
+    (top, bottom) = clear_span(answer)
+    can_stay = window.scroll_y + drift > -1.0
+    if not can_stay or answer.top - drift < top or answer.bottom - drift > bottom {
+      distance = answer.top - max(top, min(pressed_at, bottom - answer.height))
+    }
+  }
+
+  window.scroll_by(top: distance, behavior: :instant)
+}
+
+const answer_margin = 6.0
+
+// The part of the window's height that the case above and any messages below leave for an answer.
+fn clear_span(answer: DOMRect) -> (F64, F64) {
+  var top = 0.0, bottom = F64(Window.size().1)
+  if place_of(".stage") is some(stage) and stage.right > answer.left {
+    top = max(top, stage.bottom)
+  }
+
+  for message in document.query_selector_all(".toast, #notices > *") {
+    bottom = min(bottom, message.get_bounding_client_rect().top)
+  }
+
+  (top + answer_margin, bottom - answer_margin)
+}
+
+view Reply(hint: Hint) {
+  <li>
     <span class="answer">{reply(game.life, hint.answer)}</span>
     if hint.is_stale(game.progress) { " " <small class="stale">{stale_mark(hint.answer)}</small> }
   </li>

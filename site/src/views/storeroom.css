@@ -84,6 +84,7 @@ h2 small { font-size: 0.95rem; font-style: italic; }
   border-radius: 8px;
   text-align: left;
   white-space: normal;
+  scroll-margin-block: 6px;
 }
 
 .object :global(canvas) { width: 68px; filter: drop-shadow(0 3px 3px #0008); transition: rotate 0.2s, scale 0.2s; }

@@ -6,9 +6,10 @@ import ../rules/years { Decade, decade_name, decades }
 import ./hints { HintDesk }
 import ./notes { NoteField, NoteMark }
 import ./pictures { JumblePicture, ObjectPicture }
+import ./scrolling
 
 pub view Storeroom() {
-  <section class="storeroom" aria-label="Storeroom">
+  <section class="storeroom" aria-label="Storeroom" style.min-height="{scrolling.least_height}px">
     <tabs.Tabs
       id="boxes"
       aria-label="Her boxes"
@@ -20,7 +21,7 @@ pub view Storeroom() {
     </tabs.Tabs>
     <tabs.Panel id="boxes">
       <BoxHeading decade={game.open_box}/>
-      <ul class="objects">
+      <ul class="objects" on.focusin={scrolling.show_all_of_focus()}>
         for id in game.progress.box(game.life, game.open_box) { <li><TaggedObject id={id}/></li> }
       </ul>
     </tabs.Panel>
