@@ -6,6 +6,9 @@ import ../rules/years { decade_name }
 import ../words/answers { asking, reason, reply, stale_mark }
 import ./scrolling { keep_room, place_of, trim_room }
 
+// The pixels between two questions, and the least that's left round a new answer.
+const gap = 6.0
+
 pub view HintDesk() {
   <section class="hints" aria-labelledby="signatures">
     <h2 id="signatures">"Signatures to spend: {game.signatures}"</h2>
@@ -71,7 +74,7 @@ fn show_answer(button: Str, pressed_at: F64) {
   var distance = drift
   if place_of("#answers li") is some(answer) {
     (top, bottom) = clear_span(answer)
-    can_stay = window.scroll_y + drift > -1.0
+    can_stay = window.scroll_y + drift > -gap
     if not can_stay or answer.top - drift < top or answer.bottom - drift > bottom {
       distance = answer.top - max(top, min(pressed_at, bottom - answer.height))
     }
@@ -79,8 +82,6 @@ fn show_answer(button: Str, pressed_at: F64) {
 
   window.scroll_by(top: distance, behavior: :instant)
 }
-
-const answer_margin = 6.0
 
 // The part of the window's height that the case above and any messages below leave for an answer.
 fn clear_span(answer: DOMRect) -> (F64, F64) {
@@ -93,7 +94,7 @@ fn clear_span(answer: DOMRect) -> (F64, F64) {
     bottom = min(bottom, message.get_bounding_client_rect().top)
   }
 
-  (top + answer_margin, bottom - answer_margin)
+  (top + gap, bottom - gap)
 }
 
 view Reply(hint: Hint) {
