@@ -93,3 +93,24 @@ html:has(#notices > *) { scroll-padding-bottom: 70px; }
 @media (width <= 900px) and (height <= 30em) {
   .revealed:has(.alternative [aria-pressed="true"]) { --picture-height: 95vh; }
 }
+
+/* The look exempts whatever is chosen from a high-contrast theme, which would leave our own colors
+   on the theme's. Here it takes the theme's colors like everything else, and has a heavy frame. */
+@media (forced-colors: active) {
+  .museum :is([aria-pressed="true"], [aria-selected="true"]) {
+    position: relative;
+    forced-color-adjust: auto;
+    background: ButtonFace;
+    color: ButtonText;
+    outline-offset: 2px;
+  }
+
+  .museum :is([aria-pressed="true"], [aria-selected="true"])::after {
+    content: "";
+    position: absolute;
+    inset: 0;
+    border: 4px solid Highlight;
+    border-radius: inherit;
+    pointer-events: none;
+  }
+}

@@ -13,7 +13,10 @@ export async function useTheme(page, scheme) {
 
 // Takes a picture, and leaves the page `window.camera` to read it by.
 async function photograph(page) {
-  await page.run(() => document.getAnimations().forEach(animation => animation.finish()))
+  await page.run(() => {
+    scrollTo(0, 0)
+    for (const animation of document.getAnimations()) animation.finish()
+  })
   const { data } = await page.send("Page.captureScreenshot", { optimizeForSpeed: true })
   await page.run(async data => {
     const png = Uint8Array.from(atob(data), letter => letter.charCodeAt(0))

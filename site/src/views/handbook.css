@@ -7,6 +7,10 @@ footer { display: flex; align-items: center; justify-content: space-between; mar
 .beat { display: inline-block; min-width: 76px; padding: 1px 6px; border-radius: 4px; color: var(--theme); }
 .beat.agrees { background: var(--theme); color: var(--night); }
 
+@media (forced-colors: active) {
+  .beat.agrees { forced-color-adjust: none; background: CanvasText; color: Canvas; }
+}
+
 @media (width > 48rem) {
   .handbook :global(:is(td, th)) { padding-inline: 5px; }
 }
