@@ -10,14 +10,16 @@ const flags = [
   "--force-prefers-reduced-motion",
 ]
 
-// Reading a canvas's own pixels would move it off the GPU, so this reads a copy.
-function countBlank(selector) {
-  return [...document.querySelectorAll(selector)].filter(canvas => {
+// A thumbnail of each match. Reading a canvas's own pixels would move it off the GPU.
+function thumbnails(selector) {
+  return [...document.querySelectorAll(selector)].map(canvas => {
     const pen = new OffscreenCanvas(16, 16).getContext("2d", { willReadFrequently: true })
     pen.drawImage(canvas, 0, 0, 16, 16)
-    return pen.getImageData(0, 0, 16, 16).data.every(value => value === 0)
-  }).length
+    return [...pen.getImageData(0, 0, 16, 16).data]
+  })
 }
+
+const isBlank = thumbnail => thumbnail.every(value => value === 0)
 
 async function restartGraphics(page) {
   await page.send("Page.captureScreenshot")
@@ -30,22 +32,35 @@ async function restartGraphics(page) {
 }
 
 await withPage(flags, async page => {
-  async function expectBack(selector, count) {
-    assert.equal(await page.run(it => document.querySelectorAll(it).length, selector), count)
-    await becomesTrue(async () => await page.run(countBlank, selector) === 0)
-    assert.equal(await page.run(countBlank, selector), 0, `some of "${selector}" stayed blank`)
+  const savedGame = () => page.run(() => localStorage.getItem("game"))
+
+  // `counts` says how many pictures of each kind this screen has, besides the large one.
+  async function expectAllBack(screen, counts) {
+    await page.run(async () => { for (let i = 0; i < 3; i++) await new Promise(requestAnimationFrame) })
+    for (const [selector, count] of Object.entries(counts)) {
+      assert.equal((await page.run(thumbnails, selector)).length, count)
+    }
+
+    const [game, before] = [await savedGame(), await page.run(thumbnails, "canvas")]
+    assert.ok(!before.some(isBlank))
+    await restartGraphics(page)
+    let changed
+    await becomesTrue(async () => {
+      const after = await page.run(thumbnails, "canvas")
+      changed = before.filter((thumbnail, i) => `${thumbnail}` !== `${after[i]}`).length
+      return changed === 0
+    })
+    assert.equal(changed, 0, `${screen}: ${changed} of ${before.length} pictures aren't as they were`)
+    assert.equal(await savedGame(), game)
   }
 
   await page.load(saveOf(prodigy))
-  await restartGraphics(page)
-  await expectBack(".case canvas", 6)
-  await expectBack("[role=tab] canvas", 8)
-  await expectBack(".object canvas", 8)
-
+  await expectAllBack("the storeroom", { ".case canvas": 6, "[role=tab] canvas": 8, ".object canvas": 8 })
   await page.click("button", "Open the doors")
-  const game = await page.run(() => localStorage.getItem("game"))
-  await restartGraphics(page)
-  await expectBack(".guest > canvas", 3)
-  await expectBack(".gift canvas", 3)
-  assert.equal(await page.run(() => localStorage.getItem("game")), game)
+  for (const time of ["first", "second"]) {
+    await expectAllBack(`an opening, the ${time} time`, { ".guest > canvas": 3, ".gift canvas": 3 })
+  }
+
+  await page.load(saveOf(prodigy, 3, "finished"))
+  await expectAllBack("the ending", { ".alternative canvas": 6 })
 })
