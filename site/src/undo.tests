@@ -1,6 +1,7 @@
 import test_tabs { BrowserTab, css, open_tab }
 import ./playing {
   is_on_screen, exhibit, fill_case, make, note, pick, prodigy, prodigy_ids, resume, scented_ids,
+  scrolled,
 }
 
 with test_tabs
@@ -325,4 +326,28 @@ test "Undo and the doors are in view with the case, and a press neither moves no
   }
 
   expect in_case(tab) == "" and not tab.overflows_horizontally(css("html"))
+}
+
+// Points at a place in the window, without the scrolling that pointing at an element may do.
+fn point_in_window(tab: BrowserTab, x: F64, y: F64) {
+  tab.point_at(css("html"), x, y + scrolled(tab))
+}
+
+test "at the foot of the page, a double click on Undo takes back two moves" {
+  set_time_limit(120s)
+  (width, height) = each((1536, 740), (1536, 750), (1920, 760), (1280, 720))
+  tab = open_game()
+  tab.resize(width, height)
+  for below_top in [21.0, 41.0] {
+    resume(tab, prodigy_ids, 0, "arranging")
+    for name in ["X-ray, 1933", "Birdcage, 1933", "Medal, 1919", "Door key, 1916"] {
+      pick(tab, name)
+    }
+
+    tab.scroll_by(css("body"), 0, 5000)
+    button = tab.bounding_box("Undo")
+    point_in_window(tab, button.x + button.width / 2.0, button.y + below_top)
+    tab.double_click(css("html"))
+    expect in_case(tab) == "1919 1922 1941 1956 1960 1933" and tab.is_focused("Undo")
+  }
 }
