@@ -351,3 +351,34 @@ test "at the foot of the page, a double click on Undo takes back two moves" {
     expect in_case(tab) == "1919 1922 1941 1956 1960 1933" and tab.is_focused("Undo")
   }
 }
+
+// Taking these back changes the story's length. The last brings back the case that the answer was
+// about, so that the answer loses its mark, and the page gets shorter.
+const swaps: List<Text> = [
+  "Scent bottle, 1972", "Pill bottle, 1941", "X-ray, 1933", "Birdcage, 1933", "Mask, 1919",
+  "Door key, 1916",
+]
+
+test "Undo stays where it's pressed in every layout, whatever each press changes" {
+  set_time_limit(240s)
+  (width, height) =
+    each((1300, 739), (1536, 740), (901, 740), (1920, 600), (900, 561), (390, 800), (568, 300))
+  tab = open_game()
+  tab.resize(width, height)
+  resume(tab, [20, 48, 30, 46, 17, 36], 2, "arranging")
+  tab.click("What should I change?")
+  note(tab, "1960s", "Defiance")
+  for name in swaps { pick(tab, name) }
+  for _ in swaps {
+    // This is as near to the foot of the page as Undo can be seen.
+    tab.scroll_by(css("body"), 0, 5000)
+    tab.scroll_by(css("body"), 0, min(tab.bounding_box("Undo").y, 0.0))
+    place = tab.bounding_box("Undo")
+    point_in_window(tab, place.x + 20.0, place.y + 20.0)
+    tab.pointer_down()
+    tab.pointer_up()
+    expect tab.bounding_box("Undo") == place and tab.is_focused("Undo")
+  }
+
+  expect in_case(tab) == "1919 1922 1933 1972 1956 1960"
+}
