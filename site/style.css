@@ -70,7 +70,15 @@ html:has(#notices > *) { scroll-padding-bottom: 70px; }
   .museum:has(.pinned) .toasts { --toasts-inset: auto auto 1rem 1rem; max-width: 50vw; }
 }
 
-@media (min-width: 901px) and (min-height: 740px) { .gallery { position: sticky; top: 12px; } }
+@media (min-width: 901px) and (min-height: 740px) {
+  .gallery { position: sticky; top: 12px; }
+
+  /* The foot of the page would push up a column that doesn't fit, and move Undo as the story's length
+     changed. So the column sticks high enough for its picture, case and story to fit, and the case
+     holds its place even if they don't. */
+  .gallery:has(.pinned), .pinned { top: min(12px, 100vh - min(33.75vw, 506px) - 84px - 10.25rem); }
+  .pinned { position: sticky; z-index: 1; background: var(--night); }
+}
 
 /* At the end, her shadow stays in view, beside or above whichever decade is being read. */
 .revealed .stage { display: contents; }

@@ -355,7 +355,7 @@ test "at the foot of the page, a double click on Undo takes back two moves" {
 // Taking these back changes the story's length. The last brings back the case that the answer was
 // about, so that the answer loses its mark, and the page gets shorter.
 const swaps: List<Text> = [
-  "Scent bottle, 1972", "Pill bottle, 1941", "X-ray, 1933", "Birdcage, 1933", "Mask, 1919",
+  "Scent bottle, 1972", "Pill bottle, 1941", "X-ray, 1933", "Birdcage, 1933", "Red flag, 1916",
   "Door key, 1916",
 ]
 
@@ -380,5 +380,5 @@ test "Undo stays where it's pressed in every layout, whatever each press changes
     expect tab.bounding_box("Undo") == place and tab.is_focused("Undo")
   }
 
-  expect in_case(tab) == "1919 1922 1933 1972 1956 1960"
+  expect in_case(tab) == "1916 1922 1933 1972 1956 1960"
 }

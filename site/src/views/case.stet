@@ -36,9 +36,19 @@ pub view Case() {
 // A disabled button would drop the focus. A new key replaces it, which hands the focus to the group
 // around it, whether it was this button's last press or another tab's move that disabled it.
 view UndoButton() {
-  <button key={game.can_undo} class="undo" disabled={not game.can_undo} on.click={game.undo()}>
+  <button key={game.can_undo} class="undo" disabled={not game.can_undo} on.click={undo()}>
     "Undo"
   </button>
+}
+
+// If the page got shorter while it was scrolled to its foot, the button would slide down.
+action undo() {
+  overlap if running
+
+  scrolling.keep_room(0.0)
+  game.undo()
+  await next_draw()
+  scrolling.trim_room()
 }
 
 view OpenButton() {

@@ -21,8 +21,18 @@ fn height_needed(below: F64) -> F64 {
 // Whatever is drawn next, the page can stay where it is, or scroll this much further down.
 pub fn keep_room(below: F64) { @least_height = height_needed(below) }
 
-// Room that's out of sight is given back, which moves nothing.
-pub fn trim_room() { @least_height = min(@least_height, height_needed(0.0)) }
+// Gives back the room that's out of sight or has been filled, which moves nothing.
+pub fn trim_room() {
+  needed = min(@least_height, height_needed(0.0))
+  @least_height = if needed > filled_height() { needed } else { 0.0 }
+}
+
+// The hints come last in the storeroom. The page's height is rounded, hence the half pixel.
+fn filled_height() -> F64 {
+  storeroom = place_of(".storeroom") else return 0.0
+  hints = place_of(".hints") else return 0.0
+  hints.bottom - storeroom.top + 0.5
+}
 
 task give_back_room {
   run while @least_height > 0.0
