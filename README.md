@@ -10,7 +10,7 @@ one has been tried only in Chromium.
 
     stet run --watch                # serves the page, and needs Node 22.15 or later
     stet prove --thorough           # proves the claims
-    stet test --thorough --scripts  # runs the tests, and needs Chromium
+    stet test --thorough --scripts  # runs the tests, and needs Chromium and Node
     slow/every-bequest.sh           # generates every life, in a few minutes
 
 ## How to play
@@ -60,6 +60,22 @@ Asking a question and opening the doors are moves that can't be taken back, sinc
 a hint or give a fourth exhibition. Undo stops at them, so the moves before them stay too. There's
 also nothing to undo after a reload, after starting a bequest, or once another tab has made a move.
 The result of Undo is saved like any move, and in a tab that has fallen behind it only catches up.
+Each key that changes a note is a move, so Undo goes back through the themes that were passed.
+
+## Saving
+
+A browser's tabs share one game, and the saved game wins. A move in a tab that has fallen behind only
+brings it up to date. If storage is full, a tab warns and plays on, and saves those moves with its
+next one once there's room. But once another tab has saved a move, it drops them, shows the saved
+game, and has nothing to undo. Damage to the save, or its removal, doesn't make it drop them.
+
+The owner has accepted these limits:
+
+- If two tabs save within a few hundredths of a second, one of the moves may be lost.
+- A browser's crash may take back the last moves, up to a minute of them, and so refund a hint.
+- The game needs a site to itself. It's saved under the key "game", and a save that has none of its
+  fields counts as a new game, with no notice.
+- "Another dancer" takes the numbers from 1 to 99,999, and refuses others without saying why.
 
 ## The rules, and how each is kept
 
@@ -67,9 +83,7 @@ The proofs are about the rules and the making of lives. They don't rule out a cr
 they don't cover the page, which hands the rules their values and shows the answers.
 
 Nothing about saving, reloading or other tabs is proved, so the limits on exhibitions and signatures
-rest on each move being saved. One can be lost if two tabs save within a few hundredths of a second.
-And if a tab's save fails and another tab then moves, the first can go on with a game of its own
-that's never saved (bug 1 in REVIEWS.md).
+rest on each move being saved, within the limits under Saving.
 
 **Visitors go only by the displayed objects and their dates.** It's proved that they see every
 object in the case, and that two cases with the same kinds and years are read alike, whatever the
@@ -143,6 +157,27 @@ back and says the right words is only tested.
 against the newest save, and forgets its moves once another tab has made one. What's proved is that
 a move can be taken back only while the tab's own copy of the game is just as that move left it.
 
+**While storage has room, every move that a tab accepts is saved, whatever failed before.** That's
+only tested. Long runs of moves, full storage, damage, reloads and other tabs' moves, heard or not,
+are compared with a model after each step.
+
+**A hint that you pay for is shown, and you pay only for what you asked.** In any window from
+568×300 up, a new answer is wholly in view, and no other question comes to the spot that was pressed.
+An object that Tab reaches is wholly in view too, and Page Down and Space move at least half of the
+height that the case doesn't cover. All of that is only tested, at the corners of each layout.
+
+**While there's more to undo, Undo stays where it was pressed.** That's only tested, in each layout.
+There are two exceptions near the top of the page: it moves with everything else when the notice of
+a damaged save comes or goes, and by a few pixels if the window's scroll bar does.
+
+**In a high-contrast theme, text has a contrast of at least 4.5 to 1,** outside the pictures and
+disabled buttons. The open box and whatever is chosen have a heavy frame, and a label that agrees
+with your notes is filled. That's only tested, by the pixels of each screen in Chromium's emulation
+of a light theme and a dark one.
+
+**Every picture comes back after the browser's graphics restart.** That's only tested, by ending
+Chromium's GPU process on each screen, and comparing every canvas with how it was.
+
 **A hint comes within a second.** That's only measured. The search's steps were counted for an empty
 case in all 99,999 bequests, and for awkward full ones in 800. The longest that were found are in
 rules/nearest.tests, and one of them, from bequest 1110, took about 60 ms in Chromium on a server.
@@ -187,6 +222,11 @@ were judged by eye, as was the sense of the tags.
 - At the ending, the picture stays in view, and the decade that's chosen is scrolled clear of it. In
   a window up to 900 pixels wide and 480 high, the picture scrolls away to leave room for the text.
 - The questions and answers come after the open box, so that the tags stay where they were.
+- If a new answer can be seen without moving the question that was pressed, that stays put. If not,
+  the answer scrolls to where the question was, or above any messages there. That can leave some
+  blank room at the foot of the page, which goes as you scroll back up.
+- In a window up to 900 pixels wide and over 560 high, the case stays in view, and its picture
+  shrinks if that would leave less than 250 pixels for the boxes.
 - In the boxes' order, objects of one year keep the order that the box shows, with a keepsake last.
 - A question has to be affordable even if its answer turns out to be free, or its button would give
   that away.
@@ -205,7 +245,6 @@ were judged by eye, as was the sense of the tags.
   so in place of "this is a new one". A move that discovers the damage only brings up the notice.
 - A hand-edited save with an impossible earlier case is scored as it stands. Its hints are listed
   and charged as they stand too.
-- A browser's tabs share one game. A move in a tab that has fallen behind only brings it up to date.
 - A tab that's never told of another's moves goes by the save alone. So if those moves leave the game
   exactly as it was, the tab isn't behind, and can still undo its own. Damage to the save isn't a
   move either.
@@ -219,8 +258,11 @@ were judged by eye, as was the sense of the tags.
 In site/src, rules/ has the rules and their claims, with no vars or views, and rules/proofs/ has the
 lemmas about the search for the nearest just case. lives/ has the written chapters and the
 generator, and words/ has what people say. paint/ draws, views/ has the markup, and game.stet has
-the state. A saved game holds the bequest's number, and not its life. It holds each hint with its
-answer, but no signatures, which are worked out from the exhibitions, and no list of moves.
+the state. test/ has scripts that drive the built page in Chromium, for what page tests can't
+arrange: a high-contrast theme, a graphics restart and the browser's page cache.
+
+A saved game holds the bequest's number, and not its life. It holds each hint with its answer, but
+no signatures, which are worked out from the exhibitions, and no list of moves.
 
 The page uses Stet's look, tabs, dialogs, toasts and data table. It leaves extra/sortable, because
 the order of the case means nothing and a click is all that's needed, and tooltips, because the tags

@@ -1,5 +1,7 @@
 # Reviews
 
+Bugs 1 to 5 have since been fixed, and README.md has the owner's answers to the questions.
+
 ## 2027-01-08, at a17294b (after Undo)
 
 Two bugs, both seen in the built page in Chromium. Neither breaks a claim.
