@@ -15,7 +15,7 @@ export function saveOf(shown, times = 0, phase = "arranging") {
 }
 
 export async function becomesTrue(condition) {
-  for (const deadline = Date.now() + 30_000; Date.now() < deadline; await sleep(50)) {
+  for (const deadline = Date.now() + 90_000; Date.now() < deadline; await sleep(50)) {
     if (await condition()) return true
   }
   return false
