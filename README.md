@@ -73,6 +73,8 @@ The owner has accepted these limits:
 
 - If two tabs save within a few hundredths of a second, one of the moves may be lost.
 - A browser's crash may take back the last moves, up to a minute of them, and so refund a hint.
+- Coming Back from another page leaves nothing to undo.
+- At 568×300, the warning about saving can cover Undo until it's dismissed.
 - The game needs a site to itself. It's saved under the key "game", and a save that has none of its
   fields counts as a new game, with no notice.
 - "Another dancer" takes the numbers from 1 to 99,999, and refuses others without saying why.
