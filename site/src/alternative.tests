@@ -1,6 +1,7 @@
 // What the ending says of hints, and of what might have been.
 import test_tabs { BrowserTab, css, open_tab, wait }
-import ./playing { fill_case, is_on_screen, just, prodigy_ids, resume, scented_ids }
+import ./playing { fill_case, just, prodigy_ids, resume, scented_ids }
+import ./pointing { is_on_screen }
 
 with test_tabs
 

@@ -1,5 +1,6 @@
 import test_tabs { BrowserTab, css, open_tab, wait }
 import ./playing { fill_case, pick, prodigy, prodigy_ids, recluse, resume }
+import ./pointing { Gesture, press_within }
 
 with test_tabs
 
@@ -19,6 +20,10 @@ fn light_at(tab: BrowserTab, x: F64, y: F64) -> Int {
 
 fn is_dark(tab: BrowserTab, x: F64, y: F64) -> Bool { light_at(tab, x, y) < 130 }
 
+fn press_pile(tab: BrowserTab, gesture: Gesture, place: (F64, F64)) {
+  press_within(tab, css("#gallery"), gesture, place.0 * scale_of(tab), place.1 * scale_of(tab))
+}
+
 test "an object that's picked is painted in the case" {
   tab = open_gallery()
   expect is_dark(tab, 200, 420)
@@ -31,12 +36,7 @@ test "a click on the pile takes that object out, and one beside it takes nothing
   set_time_limit(120s)
   tab = open_gallery()
   fill_case(tab, prodigy)
-  for x in [250.0, 500.0] {
-    tab.point_at(css("#gallery"), x * scale_of(tab), 400.0 * scale_of(tab))
-    tab.pointer_down()
-    tab.pointer_up()
-  }
-
+  for x in [250.0, 500.0] { press_pile(tab, :click, (x, 400)) }
   expect tab.texts(css(".case li button")) == ["1919", "1922", "1941", "1956", "1960"]
 }
 
@@ -138,32 +138,13 @@ test "a double click on the medal leaves the shoes, which slide into its place" 
   set_time_limit(120s)
   tab = open_gallery()
   fill_case(tab, prodigy[..2])
-  tab.point_at(css("#gallery"), 188.0 * scale_of(tab), 399.0 * scale_of(tab))
-  tab.double_click(css("#gallery"))
+  press_pile(tab, :double_click, (188, 399))
   expect tab.texts(css(".case li button")) == ["1922"]
 
   // A later click there is meant.
   wait(1s)
   press_pile(tab, :click, (188, 399))
   expect tab.count(css(".case li button")) == 0
-}
-
-type Gesture = click | double_click | tap | double_tap
-
-fn press_pile(tab: BrowserTab, gesture: Gesture, place: (F64, F64)) {
-  (x, y) = (place.0 * scale_of(tab), place.1 * scale_of(tab))
-  tab.point_at(css("#gallery"), x, y)
-  match gesture {
-    :click => {
-      tab.pointer_down()
-      tab.pointer_up()
-    }
-    :double_click => tab.double_click(css("#gallery"))
-    :tap | :double_tap => for _ in 0..if gesture == :tap { 1 } else { 2 } {
-      tab.finger_down(css("#gallery"), x, y)
-      tab.finger_up()
-    }
-  }
 }
 
 // A point on each object of a full pile, in the order that they went in.

@@ -1,5 +1,6 @@
 import test_tabs { BrowserTab, css, open_tab, wait }
-import ./playing { exhibit, is_on_screen, just, prodigy, prodigy_ids, resume, teacher }
+import ./playing { exhibit, just, prodigy, prodigy_ids, resume, teacher }
+import ./pointing { is_on_screen, press_in_window }
 
 with test_tabs
 
@@ -132,16 +133,6 @@ fn open_ending(width: Int, height: Int) -> BrowserTab {
   tab
 }
 
-// Scrolls until only the top of a decade's row shows, and clicks that. Pointing at the row itself
-// would scroll it into view, which a person's finger doesn't.
-fn click_edge_of(tab: BrowserTab, decade: Int, height: Int) {
-  tab.scroll_by(css("body"), 0, tab.bounding_box(row_of(decade)).y - F64(height - 12))
-  (row, page) = (tab.bounding_box(row_of(decade)), tab.bounding_box(css("html")))
-  tab.point_at(css("html"), row.x + 40.0, row.y + 6.0 - page.y)
-  tab.pointer_down()
-  tab.pointer_up()
-}
-
 // Phones, tablets and laptops, including the shortest windows at the ends of each layout's widths.
 const roomy_screens: List<(Int, Int)> = [
   (320, 481), (390, 800), (768, 1024), (900, 481), (901, 400), (1280, 720), (1600, 400),
@@ -154,7 +145,10 @@ test "a decade that's chosen by its very edge, or by keyboard, is shown whole wi
   (width, height) = each(roomy_screens)
   tab = open_ending(width, height)
   for decade in 0..8 {
-    click_edge_of(tab, decade, height)
+    // Only the top of the row shows when it's clicked.
+    tab.scroll_by(css("body"), 0, tab.bounding_box(row_of(decade)).y - F64(height - 12))
+    row = tab.bounding_box(row_of(decade))
+    press_in_window(tab, :click, row.x + 40.0, row.y + 6.0)
     expect shows_both(tab, decade, width, height)
     expect tab.name_of(css("#gallery")).ends_with(captions[decade])
   }

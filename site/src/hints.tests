@@ -1,7 +1,6 @@
 import test_tabs { BrowserTab, css, open_tab }
-import ./playing {
-  exhibit, fill_case, is_on_screen, just, note, pick, prodigy, prodigy_ids, resume, scented_ids,
-}
+import ./playing { exhibit, fill_case, just, note, pick, prodigy, prodigy_ids, resume, scented_ids }
+import ./pointing { is_on_screen }
 
 with test_tabs
 

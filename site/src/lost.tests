@@ -1,6 +1,7 @@
 // What happens to a saved game that can't be read.
 import test_tabs { BrowserTab, css, open_blank_tab, open_tab, wait }
-import ./playing { Move, is_on_screen, make, pick, prodigy_ids, resume }
+import ./playing { Move, make, pick, prodigy_ids, resume }
+import ./pointing { is_on_screen }
 
 with test_tabs
 

@@ -1,7 +1,7 @@
 // Steps for page tests, which play the first bequest unless told otherwise. That life's decades
 // were really about defiance, fame, pain, teaching, defiance, poverty, love and solitude.
 import json
-import test_tabs { BoundingBox, BrowserTab, css }
+import test_tabs { BrowserTab, css }
 
 // The Prodigy explains all of these but the flag. It's wrong about the 1910s, 1940s and 1970s.
 pub const prodigy: List<Text> = [
@@ -92,13 +92,3 @@ pub fn make(tab: BrowserTab, move: Move) {
     }
   }
 }
-
-pub fn is_on_screen(box: BoundingBox, width: Int, height: Int) -> Bool {
-  box.x >= 0.0
-    and box.y >= 0.0
-    and box.x + box.width <= F64(width)
-    and box.y + box.height <= F64(height)
-}
-
-// How far down the page has been scrolled.
-pub fn scrolled(tab: BrowserTab) -> F64 { -tab.bounding_box(css("html")).y }

@@ -1,8 +1,6 @@
 import test_tabs { BrowserTab, css, open_tab }
-import ./playing {
-  is_on_screen, exhibit, fill_case, make, note, pick, prodigy, prodigy_ids, resume, scented_ids,
-  scrolled,
-}
+import ./playing { exhibit, fill_case, make, note, pick, prodigy, prodigy_ids, resume, scented_ids }
+import ./pointing { is_on_screen, press_in_window }
 
 with test_tabs
 
@@ -328,11 +326,6 @@ test "Undo and the doors are in view with the case, and a press neither moves no
   expect in_case(tab) == "" and not tab.overflows_horizontally(css("html"))
 }
 
-// Points at a place in the window, without the scrolling that pointing at an element may do.
-fn point_in_window(tab: BrowserTab, x: F64, y: F64) {
-  tab.point_at(css("html"), x, y + scrolled(tab))
-}
-
 test "at the foot of the page, a double click on Undo takes back two moves" {
   set_time_limit(120s)
   (width, height) = each((1536, 740), (1536, 750), (1920, 760), (1280, 720))
@@ -346,8 +339,7 @@ test "at the foot of the page, a double click on Undo takes back two moves" {
 
     tab.scroll_by(css("body"), 0, 5000)
     button = tab.bounding_box("Undo")
-    point_in_window(tab, button.x + button.width / 2.0, button.y + below_top)
-    tab.double_click(css("html"))
+    press_in_window(tab, :double_click, button.x + button.width / 2.0, button.y + below_top)
     expect in_case(tab) == "1919 1922 1941 1956 1960 1933" and tab.is_focused("Undo")
   }
 }
@@ -374,9 +366,7 @@ test "Undo stays where it's pressed in every layout, whatever each press changes
     tab.scroll_by(css("body"), 0, 5000)
     tab.scroll_by(css("body"), 0, min(tab.bounding_box("Undo").y, 0.0))
     place = tab.bounding_box("Undo")
-    point_in_window(tab, place.x + 20.0, place.y + 20.0)
-    tab.pointer_down()
-    tab.pointer_up()
+    press_in_window(tab, :click, place.x + 20.0, place.y + 20.0)
     expect tab.bounding_box("Undo") == place and tab.is_focused("Undo")
   }
 

@@ -1,6 +1,7 @@
 // What's in view in the storeroom, in windows of every shape.
 import test_tabs { BrowserTab, css, open_blank_tab, wait }
-import ./playing { is_on_screen, resume, scented_ids, scrolled }
+import ./playing { resume, scented_ids }
+import ./pointing { is_on_screen, press_in_window, scrolled }
 
 with test_tabs
 
@@ -14,12 +15,6 @@ fn open_touch_screen(width: Int, height: Int) -> BrowserTab {
   tab.resize(width, height)
   tab.visit("/")
   tab
-}
-
-// Taps a point of the window. Tapping an element would scroll it into view, which a finger doesn't.
-fn tap_at(tab: BrowserTab, x: F64, y: F64) {
-  tab.finger_down(css("html"), x, y + scrolled(tab))
-  tab.finger_up()
 }
 
 // Whether all of it is in the window, with nothing over it.
@@ -38,7 +33,7 @@ test "a hint that's bought at the foot of the page is shown, and the same spot b
   tab.scroll_by(css("body"), 0, 5000)
   button = tab.bounding_box(swap)
   for _ in 0..2 {
-    tap_at(tab, button.x + button.width / 2.0, button.y + button.height / 2.0 + 10.0)
+    press_in_window(tab, :tap, button.x + button.width / 2.0, button.y + button.height / 2.0 + 10.0)
     answer = "Take out Medal, 1919, and put in Mask, 1919. Swaps left after that: 2."
     expect is_in_view(tab, css(".answer", text: answer), width, height)
     expect tab.is_visible("Signatures to spend: 2")
@@ -107,7 +102,7 @@ fn tap_twice(tab: BrowserTab, question: Str, is_at_top: Bool, width: Int, height
   tab.scroll_by(css("body"), 0, tab.bounding_box(question).y - wanted)
   button = tab.bounding_box(question)
   for _ in 0..2 {
-    tap_at(tab, button.x + 30.0, button.y + if is_at_top { 32.0 } else { 10.0 })
+    press_in_window(tab, :tap, button.x + 30.0, button.y + if is_at_top { 32.0 } else { 10.0 })
     expect tab.count(css(".answer")) == 1
     expect is_in_view(tab, css("#answers li"), width, height)
     wait(1.5s)
