@@ -1,22 +1,16 @@
 // What the ending says of hints, and of what might have been.
 import test_tabs { BrowserTab, css, open_tab, wait }
-import ./playing { fill_case, just, prodigy_ids, resume, scented_ids }
+import ./playing { fill_case, just, open_game, prodigy_ids, resume, scented_ids }
 import ./pointing { is_on_screen }
 
 with test_tabs
 
 const imagined = "What might have been: a pile whose shadow on the wall is The Prodigy"
 
-fn open_game(ids: List<Int>, held: Size, phase: Str) -> BrowserTab {
-  tab = open_tab("/")
-  tab.set_frame_rate(1)
-  resume(tab, ids, held, phase)
-  tab
-}
-
 test "a just case has nothing that might have been, and only a hint that was paid for counts" {
   set_time_limit(120s)
-  tab = open_game(scented_ids, 1, "arranging")
+  tab = open_game()
+  resume(tab, scented_ids, 1, "arranging")
   for step in ["Which story?", "Open the doors", "Back to the storeroom"] { tab.click(step) }
   fill_case(tab, just)
   for step in ["Which story?", "Open the doors"] { tab.click(step) }
@@ -28,7 +22,8 @@ test "a just case has nothing that might have been, and only a hint that was pai
 
 test "a lower score is followed by the nearest just case, with what the player had marked" {
   set_time_limit(120s)
-  tab = open_game(prodigy_ids, 3, "opening")
+  tab = open_game()
+  resume(tab, prodigy_ids, 3, "opening")
   expect not tab.is_visible("What might have been")
   tab.click("See who she was")
   expect tab.is_visible("Hints used: 0") and tab.is_visible("What might have been")
@@ -64,7 +59,8 @@ fn colors(tab: BrowserTab) -> List<(Int, Int, Int)> {
 
 test "its shadow is shown with its own pile until a decade is chosen, and the third case stays" {
   set_time_limit(120s)
-  tab = open_game(prodigy_ids, 3, "finished")
+  tab = open_game()
+  resume(tab, prodigy_ids, 3, "finished")
   tab.resize(390, 800)
   tab.set_reduced_motion(true)
   saved = tab.stored(:local, "game")
@@ -94,7 +90,8 @@ test "its shadow is shown with its own pile until a decade is chosen, and the th
 test "on any screen, the keyboard brings the whole picture into view, and the tour stops" {
   set_time_limit(120s)
   (width, height) = each((390, 800), (320, 481), (844, 390), (1280, 720), (1600, 400))
-  tab = open_game(prodigy_ids, 3, "finished")
+  tab = open_game()
+  resume(tab, prodigy_ids, 3, "finished")
   tab.resize(width, height)
   tab.focus("Take on another bequest")
   tab.press("shift+tab")
@@ -108,7 +105,8 @@ test "on any screen, the keyboard brings the whole picture into view, and the to
 
 test "another tab's next ending starts with her as she really was" {
   set_time_limit(120s)
-  tab = open_game(prodigy_ids, 3, "finished")
+  tab = open_game()
+  resume(tab, prodigy_ids, 3, "finished")
   tab.click("Show its shadow")
   expect tab.name_of(css("#gallery")) == imagined
   resume(open_tab("/"), scented_ids, 3, "finished")

@@ -1,5 +1,5 @@
 import test_tabs { css, open_tab }
-import ./playing { exhibit, fill_case, note, pick, prodigy, prodigy_ids, resume }
+import ./playing { exhibit, fill_case, note, open_game, pick, prodigy, prodigy_ids, resume }
 
 with test_tabs
 
@@ -141,8 +141,7 @@ test "on a phone, nothing spills sideways, and the case stays in view while pick
 
 test "clicking at random never breaks the page" {
   set_time_limit(120s)
-  tab = open_tab("/")
-  tab.set_frame_rate(1)
+  tab = open_game()
   fill_case(tab, prodigy)
   tab.run_random_steps(40)
 }
@@ -174,8 +173,7 @@ test "no button, pressed twice, loses the dancer, the case or an exhibition" {
   set_time_limit(120s)
   (held, phase) = each((1, "arranging"), (2, "opening"), (3, "finished"))
   key = each("enter", "space")
-  tab = open_tab("/")
-  tab.set_frame_rate(1)
+  tab = open_game()
   resume(tab, prodigy_ids, held, phase)
 
   // This leaves out the boxes, objects and chapters, which have tests of their own.
@@ -195,8 +193,7 @@ test "no button, pressed twice, loses the dancer, the case or an exhibition" {
 
 test "each change of screen leaves the focus on something that's in view" {
   set_time_limit(120s)
-  tab = open_tab("/")
-  tab.set_frame_rate(1)
+  tab = open_game()
   tab.resize(each(360, 1280), 740)
   resume(tab, prodigy_ids, 1, "arranging")
   for label in [

@@ -1,5 +1,5 @@
 import test_tabs { BrowserTab, css, open_tab, wait }
-import ./playing { exhibit, just, prodigy, prodigy_ids, resume, teacher }
+import ./playing { exhibit, just, open_game, prodigy, prodigy_ids, resume, teacher }
 import ./pointing { is_on_screen, press_in_window }
 
 with test_tabs
@@ -69,8 +69,7 @@ test "every score from nothing to eight is reported as it is, with its verdict" 
 
 test "her shadow dances through her real life until a decade is chosen" {
   set_time_limit(120s)
-  tab = open_tab("/")
-  tab.set_frame_rate(1)
+  tab = open_game()
   exhibit(tab, prodigy)
   change_nothing(tab)
   wait(4s)
@@ -111,8 +110,7 @@ const captions: List<Text> = [
 test "on a phone and a laptop, each decade is on screen together with her shadow" {
   set_time_limit(120s)
   (width, height) = each((390, 800), (1280, 720))
-  tab = open_tab("/")
-  tab.set_frame_rate(1)
+  tab = open_game()
   tab.resize(width, height)
   resume(tab, prodigy_ids, 3, "opening")
   tab.click("See who she was")
@@ -126,8 +124,7 @@ test "on a phone and a laptop, each decade is on screen together with her shadow
 }
 
 fn open_ending(width: Int, height: Int) -> BrowserTab {
-  tab = open_tab("/")
-  tab.set_frame_rate(1)
+  tab = open_game()
   tab.resize(width, height)
   resume(tab, prodigy_ids, 3, "finished")
   tab
@@ -167,8 +164,7 @@ test "a decade that's chosen by its very edge, or by keyboard, is shown whole wi
 test "the ending opens with its verdict in view, clear of the picture" {
   set_time_limit(120s)
   (width, height) = each(roomy_screens)
-  tab = open_tab("/")
-  tab.set_frame_rate(1)
+  tab = open_game()
   tab.resize(width, height)
   resume(tab, prodigy_ids, 3, "opening")
   tab.click("See who she was")

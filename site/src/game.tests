@@ -1,6 +1,6 @@
 // A tab that was frozen, or is a moment behind, shows a game that another tab has moved on from.
 import test_tabs { BrowserTab, css, open_tab }
-import ./playing { Move, make, prodigy_ids, resume }
+import ./playing { Move, make, moved_on, not_saved, other_tab_saves, prodigy_ids, resume }
 import ./rules/curation { Curation }
 
 fn saved_game(number: BequestNumber, ids: [Int], held: Size) -> Saved {
@@ -14,10 +14,6 @@ fn saved_game(number: BequestNumber, ids: [Int], held: Size) -> Saved {
   Saved { bequest: number, curation: played }
 }
 
-fn save_unheard(tab: BrowserTab, newer: Saved) {
-  tab.store(:local, "game", json.encode(newer), is_heard: false)
-}
-
 fn stored_game(tab: BrowserTab) -> Saved? { json.try_decode<Saved>(try tab.stored(:local, "game")) }
 
 test "a tab that's behind doesn't spend the last exhibition on a case that it isn't showing"
@@ -26,10 +22,10 @@ test "a tab that's behind doesn't spend the last exhibition on a case that it is
   tab = open_tab("/")
   resume(tab, prodigy_ids, 0, "arranging")
   newer = saved_game(1, [0, 1, 2, 3, 4, 5], 2)
-  save_unheard(tab, newer)
+  other_tab_saves(tab, json.encode(newer), is_heard: false)
   tab.click("Open the doors")
   expect stored_game(tab) == newer
-  expect tab.is_visible("This game has moved on in another tab, so have another look.")
+  expect tab.is_visible(moved_on)
 
   // It has caught up now.
   expect tab.texts(css(".round")) == ["Exhibition 3 of 3"]
@@ -48,7 +44,7 @@ test "each move changes the game that the tab is showing, and never another danc
     tab.store(:local, "game", json.encode(seen))
     tab.reload()
     newest = Saved { ..seen, bequest: number }
-    save_unheard(tab, newest)
+    other_tab_saves(tab, json.encode(newest), is_heard: false)
     make(tab, move)
     expect (stored_game(tab) == newest) == (number == 2)
   }
@@ -60,7 +56,7 @@ test "a game that can't be saved goes on, and is saved once there's room" with t
   resume(tab, prodigy_ids, 0, "arranging")
   tab.set_storage_full(true)
   make(tab, :open)
-  expect tab.is_visible("Your changes couldn't be saved on this device.")
+  expect tab.is_visible(not_saved)
   make(tab, :close)
   make(tab, :open)
   tab.set_storage_full(false)

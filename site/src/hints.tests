@@ -1,5 +1,8 @@
 import test_tabs { BrowserTab, css, open_tab }
-import ./playing { exhibit, fill_case, just, note, pick, prodigy, prodigy_ids, resume, scented_ids }
+import ./playing {
+  edited_save, exhibit, fill_case, just, not_saved, note, open_game, other_tab_saves, pick, prodigy,
+  prodigy_ids, resume, saved_text, scented_ids,
+}
 import ./pointing { is_on_screen }
 
 with test_tabs
@@ -7,12 +10,6 @@ with test_tabs
 const years = "What were these years about?"
 const story = "Which story?"
 const swap = "What should I change?"
-
-fn open_game() -> BrowserTab {
-  tab = open_tab("/")
-  tab.set_frame_rate(1)
-  tab
-}
 
 fn has_left(tab: BrowserTab, signatures: Int) -> Bool {
   tab.texts(css("#signatures")) == ["Signatures to spend: {signatures}"]
@@ -94,10 +91,10 @@ test "an older save has its signatures, and a tab that's behind can't spend them
   tab.click(story)
   expect answers(tab) == ["Aim for The Prodigy. Swaps needed: 4."] and has_left(tab, 1)
 
-  newest = tab.stored(:local, "game")
+  newest = saved_text(tab)
   behind = open_tab("/", browser: "frozen")
-  behind.store(:local, "game", older_save)
-  behind.store(:local, "game", newest, is_heard: false)
+  other_tab_saves(behind, older_save, is_heard: true)
+  other_tab_saves(behind, newest, is_heard: false)
   behind.click(each(swap, story))
   expect answers(behind) == ["Aim for The Prodigy. Swaps needed: 4."] and has_left(behind, 1)
   expect behind.stored(:local, "game") == newest
@@ -251,8 +248,8 @@ test "the second half of a double click buys nothing, if the first was on someth
   resume(tab, scented_ids, 2, "arranging")
 
   // The first click only brings this tab up to date, and leaves the question open.
-  newer = (tab.stored(:local, "game") else "").replace(`"shown":[53`, `"shown":[20`)
-  tab.store(:local, "game", newer, is_heard: false)
+  newer = edited_save(tab, `"shown":[53`, `"shown":[20`)
+  other_tab_saves(tab, newer, is_heard: false)
   tab.double_click(story)
   expect tab.stored(:local, "game") == newer and has_left(tab, 5) and askable(tab) == [story, swap]
 }
@@ -263,7 +260,7 @@ test "with storage full, a hint is given and charged once, and both are saved on
   resume(tab, scented_ids, 2, "arranging")
   tab.set_storage_full(true)
   tab.click(story)
-  expect tab.is_visible("Your changes couldn't be saved on this device.")
+  expect tab.is_visible(not_saved)
   expect answers(tab).size == 1 and has_left(tab, 3) and askable(tab) == [swap]
   tab.set_storage_full(false)
   tab.click("Take out Medal, 1919")

@@ -1,6 +1,6 @@
 // What happens to a saved game that can't be read.
 import test_tabs { BrowserTab, css, open_blank_tab, open_tab, wait }
-import ./playing { Move, make, pick, prodigy_ids, resume }
+import ./playing { Move, make, other_tab_saves, pick, prodigy_ids, resume }
 import ./pointing { is_on_screen }
 
 with test_tabs
@@ -171,7 +171,7 @@ test "a tab that still shows the notice doesn't replace the game that another ha
   set_time_limit(120s)
   tab = open_with(cut_off)
   expect tab.is_visible(notice)
-  tab.store(:local, "game", `{"bequest":76}`, is_heard: false)
+  other_tab_saves(tab, `{"bequest":76}`, is_heard: false)
   make(tab, :put_in)
   expect tab.stored(:local, "game") == `{"bequest":76}` and not tab.is_visible(notice)
 }

@@ -1,7 +1,7 @@
 import random
 import test_tabs { css, open_tab, role }
 import ./lives/generator { generate }
-import ./playing { exhibit, fill_case, pick, prodigy, prodigy_ids, resume, teacher }
+import ./playing { exhibit, fill_case, open_game, pick, prodigy, prodigy_ids, resume, teacher }
 import ./words/remarks { remark }
 import ./rules/life
 
@@ -121,8 +121,7 @@ test "remarks are listed oldest first, and say when an object doesn't fit" {
 test "at every opening, each object has its remark, by year and then by its place in the case" {
   set_time_limit(120s)
   held = each(1..=3)
-  tab = open_tab("/")
-  tab.set_frame_rate(1)
+  tab = open_game()
   var rng = random.new(held), ties = 0
   for _ in 0..4 {
     bequest = 1 + rng.below(99_999)

@@ -1,7 +1,7 @@
 // Steps for page tests, which play the first bequest unless told otherwise. That life's decades
 // were really about defiance, fame, pain, teaching, defiance, poverty, love and solitude.
 import json
-import test_tabs { BrowserTab, css }
+import test_tabs { BrowserTab, css, open_tab }
 
 // The Prodigy explains all of these but the flag. It's wrong about the 1910s, 1940s and 1970s.
 pub const prodigy: List<Text> = [
@@ -45,6 +45,19 @@ pub const just: List<Text> = [
 // This is the Prodigy case with the scent bottle in place of the pills, which pleases Colette.
 pub const scented_ids: List<Int> = [53, 48, 30, 46, 17, 36]
 
+pub const moved_on = "This game has moved on in another tab, so have another look."
+pub const not_saved = "Your changes couldn't be saved on this device."
+
+// Waiting is slow unless few frames are painted. A tab of another browser has storage of its own.
+pub fn open_game(browser: Str = "tab") -> BrowserTab {
+  tab = open_tab("/", browser: browser)
+  tab.set_frame_rate(1)
+  tab
+}
+
+// The years of the objects in the case, such as "1919 1922".
+pub fn in_case(tab: BrowserTab) -> Text { tab.texts(css(".case li button")).join(" ") }
+
 // Opens the right box, and clicks an object such as "Medal, 1919".
 pub fn pick(tab: BrowserTab, name: Str) {
   year = name.cut_last(' ').1?.to_int() else panic("{name} has no year")
@@ -74,6 +87,21 @@ pub fn resume(tab: BrowserTab, ids: List<Int>, times: Size, phase: Str, bequest:
   curation = "\"shown\":{shown},\"exhibitions\":{exhibitions},\"phase\":\"{phase}\""
   tab.store(:local, "game", `{"bequest":` + "{bequest}" + `,"curation":{` + curation + `}}`)
   tab.reload()
+}
+
+pub fn saved_text(tab: BrowserTab) -> Text {
+  tab.stored(:local, "game") else panic("nothing has been saved")
+}
+
+// Returns the saved text with one part replaced, and saves nothing.
+pub fn edited_save(tab: BrowserTab, from: Str, to: Str) -> Text {
+  expect saved_text(tab).contains(from)
+  saved_text(tab).replace(from, to)
+}
+
+// Fakes another tab's move. A tab that's frozen, or a moment behind, doesn't hear of it.
+pub fn other_tab_saves(tab: BrowserTab, save: Str, is_heard: Bool) {
+  tab.store(:local, "game", save, is_heard: is_heard)
 }
 
 pub type Move = put_in | take_out | open | close | guess | ask | start

@@ -1,16 +1,11 @@
-import test_tabs { BrowserTab, css, open_tab }
-import ./playing { exhibit, fill_case, make, note, pick, prodigy, prodigy_ids, resume, scented_ids }
+import test_tabs { BrowserTab, css }
+import ./playing {
+  edited_save, exhibit, fill_case, in_case, make, moved_on, not_saved, note, open_game,
+  other_tab_saves, pick, prodigy, prodigy_ids, resume, saved_text, scented_ids,
+}
 import ./pointing { is_on_screen, press_in_window }
 
 with test_tabs
-
-fn open_game() -> BrowserTab {
-  tab = open_tab("/")
-  tab.set_frame_rate(1)
-  tab
-}
-
-fn in_case(tab: BrowserTab) -> Text { tab.texts(css(".case li button")).join(" ") }
 
 // This finds only what a screen reader would announce, and returns the newest.
 fn said(tab: BrowserTab) -> Text? { tab.texts(css("[aria-live] .toast > span")).first() }
@@ -129,8 +124,6 @@ test "Undo is only in the storeroom, and stops at an opening" {
   expect not tab.is_visible("Undo")
 }
 
-const moved_on = "This game has moved on in another tab, so have another look."
-
 test "another tab's move leaves nothing to undo, even if that tab takes it back" {
   set_time_limit(120s)
   tab = open_game()
@@ -159,20 +152,12 @@ test "a tab that only looks, or is out of sight for a while, leaves the moves to
   expect undo(tab) == "Undone: put in Medal, 1919." and in_case(other) == ""
 }
 
-// Saves a change to the game's text without the tab hearing of it, and returns the new text.
-fn change_unheard(tab: BrowserTab, from: Str, to: Str) -> Text {
-  older = tab.stored(:local, "game") else panic("nothing has been saved")
-  expect older.contains(from)
-  newer = older.replace(from, to)
-  tab.store(:local, "game", newer, is_heard: false)
-  newer
-}
-
 test "in a tab that has fallen behind, Undo only catches up, however often it's pressed" {
   set_time_limit(120s)
   tab = open_game()
   fill_case(tab, prodigy[..2])
-  newer = change_unheard(tab, "[53,48]", "[53,48,30]")
+  newer = edited_save(tab, "[53,48]", "[53,48,30]")
+  other_tab_saves(tab, newer, is_heard: false)
   if each(false, true) { tab.double_click("Undo") } else { tab.click("Undo") }
   expect in_case(tab) == "1919 1922 1933" and tab.stored(:local, "game") == newer
   expect tab.is_disabled("Undo") and tab.texts(css(".toast > span")) == [moved_on]
@@ -189,7 +174,8 @@ test "Undo overwrites no kind of move that it hasn't heard of" {
   ] {
     resume(tab, prodigy_ids[..5], 0, "arranging")
     pick(tab, "Empty purse, 1960")
-    newer = change_unheard(tab, from, to)
+    newer = edited_save(tab, from, to)
+    other_tab_saves(tab, newer, is_heard: false)
     expect undo(tab) == moved_on and tab.stored(:local, "game") == newer
     expect tab.count(css(".undo:enabled")) == 0
   }
@@ -201,7 +187,7 @@ test "a move that only catches up isn't listed, and ends the list that there was
   fill_case(tab, prodigy[..2])
 
   // The other tab made the very move that this one is about to try.
-  _ = change_unheard(tab, "[53,48]", "[48]")
+  other_tab_saves(tab, edited_save(tab, "[53,48]", "[48]"), is_heard: false)
   make(tab, :take_out)
   expect said(tab) == moved_on and in_case(tab) == "1922" and tab.is_disabled("Undo")
 }
@@ -214,7 +200,7 @@ test "with storage full, Undo works with the usual warning, and is saved once th
   pick(tab, "X-ray, 1933")
   pick(tab, "Pill bottle, 1941")
   expect undo(tab) == "Undone: put in Pill bottle, 1941." and in_case(tab) == "1919 1922 1933"
-  expect tab.is_visible("Your changes couldn't be saved on this device.")
+  expect tab.is_visible(not_saved)
   expect undo(tab) == "Undone: put in X-ray, 1933."
   tab.set_storage_full(false)
   expect undo(tab) == "Undone: put in Stained shoes, 1922."
@@ -240,9 +226,9 @@ test "moves that are heard of late leave nothing to undo, even if they cancel ou
   set_time_limit(120s)
   tab = open_game()
   fill_case(tab, prodigy[..2])
-  was = tab.stored(:local, "game")
-  _ = change_unheard(tab, "[53,48]", "[48]")
-  tab.store(:local, "game", was)
+  was = saved_text(tab)
+  other_tab_saves(tab, edited_save(tab, "[53,48]", "[48]"), is_heard: false)
+  other_tab_saves(tab, was, is_heard: true)
   expect tab.is_disabled("Undo")
 }
 
@@ -284,7 +270,7 @@ test "however Undo comes to be disabled, the focus stays by it, and another pres
   tab.focus("Undo")
   match cause {
     "other tab" => note(open_game(), "1910s", "Fame")
-    "catching up" => _ = change_unheard(tab, "36,53]", "36,20]")
+    "catching up" => other_tab_saves(tab, edited_save(tab, "36,53]", "36,20]"), is_heard: false)
     else => {}
   }
 

@@ -1,31 +1,19 @@
 // What becomes of moves that couldn't be saved, once another tab moves or there's room again.
 import json
 import random
-import test_tabs { BrowserTab, css, open_tab }
-import ./playing { fill_case, note, pick, prodigy, resume, scented_ids }
-
-with test_tabs
-
-const moved_on = "This game has moved on in another tab, so have another look."
-const warning = "Your changes couldn't be saved on this device."
-
-fn open_game(browser: Str = "tab") -> BrowserTab {
-  tab = open_tab("/", browser: browser)
-  tab.set_frame_rate(1)
-  tab
+import test_tabs { BrowserTab, css }
+import ./playing {
+  fill_case, in_case, moved_on, not_saved, note, open_game, other_tab_saves, pick, prodigy, resume,
+  saved_text, scented_ids,
 }
 
-fn in_case(tab: BrowserTab) -> Text { tab.texts(css(".case li button")).join(" ") }
+with test_tabs
 
 fn pick_unsaved(tab: BrowserTab, name: Str) {
   tab.set_storage_full(true)
   pick(tab, name)
-  expect tab.is_visible(warning)
+  expect tab.is_visible(not_saved)
   tab.set_storage_full(false)
-}
-
-fn copy_save(from: BrowserTab, to: BrowserTab, is_heard: Bool) {
-  to.store(:local, "game", from.stored(:local, "game"), is_heard: is_heard)
 }
 
 test "a tab gives up its unsaved move for another tab's, and saves its own from then on" {
@@ -50,10 +38,10 @@ test "with an unsaved move and no word of another tab's, a click or Undo only ca
   set_time_limit(120s)
   (other, tab) = (open_game(), open_game(browser: "frozen"))
   fill_case(other, prodigy[..2])
-  copy_save(other, tab, true)
+  other_tab_saves(tab, saved_text(other), is_heard: true)
   pick_unsaved(tab, "X-ray, 1933")
   pick(other, "Door key, 1916")
-  copy_save(other, tab, false)
+  other_tab_saves(tab, saved_text(other), is_heard: false)
   if each(false, true) { tab.click("Undo") } else { pick(tab, "Pill bottle, 1941") }
   expect tab.texts(css(".toast > span")) == [moved_on]
   expect in_case(tab) == "1919 1922 1916" and tab.is_disabled("Undo")
@@ -72,7 +60,7 @@ test "a tab with an unsaved note can't spend the signatures that another has spe
   note(tab, "1960s", "Love")
   tab.set_storage_full(false)
   for question in ["What should I change?", "Which story?"] { other.click(question) }
-  copy_save(other, tab, is_heard)
+  other_tab_saves(tab, saved_text(other), is_heard: is_heard)
   if not is_heard { tab.click("What were these years about?") }
   expect tab.texts(css(".answer")) == [
     "Aim for The Prodigy. Swaps needed: 3.",
@@ -119,7 +107,7 @@ test "a warning that was dismissed comes back if saving fails again after catchi
 
   // This is the very move that couldn't be saved.
   pick(other, "X-ray, 1933")
-  expect tab.is_disabled("Undo") and not tab.is_visible(warning)
+  expect tab.is_disabled("Undo") and not tab.is_visible(not_saved)
   pick_unsaved(tab, "Medal, 1919")
 }
 
@@ -207,12 +195,12 @@ fn act_out(tab: BrowserTab, edit model: Model, event: Event) {
     }
     :other_moves(is_heard) => {
       (model.saved, model.is_damaged) = (toggled(model.saved, 1919), false)
-      tab.store(:local, "game", save_of(model.saved), is_heard: is_heard)
+      other_tab_saves(tab, save_of(model.saved), is_heard: is_heard)
       if is_heard { model.follow_save() }
     }
     :other_moves_and_undoes => {
-      tab.store(:local, "game", save_of(toggled(model.saved, 1919)), is_heard: false)
-      tab.store(:local, "game", save_of(model.saved))
+      other_tab_saves(tab, save_of(toggled(model.saved, 1919)), is_heard: false)
+      other_tab_saves(tab, save_of(model.saved), is_heard: true)
       model.follow_save()
     }
     :damage(is_heard) => {
