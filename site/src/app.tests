@@ -1,3 +1,4 @@
+// Filling the case, starting another dancer, old saves, and what holds on every screen.
 import test_tabs { css, open_tab }
 import ./playing { exhibit, fill_case, note, open_game, pick, prodigy, prodigy_ids, resume }
 
@@ -85,16 +86,6 @@ test "another dancer starts from nothing, but only once a good number is confirm
   expect tab.texts(css(".note")) == List.filled(8, "no note")
 }
 
-test "a second tab follows the first, and shares its three exhibitions" {
-  set_time_limit(120s)
-  tab = open_tab("/")
-  other = open_tab("/")
-  fill_case(tab, prodigy)
-  other.click("Open the doors")
-  tab.click("Back to the storeroom")
-  expect other.is_visible("Exhibition 2 of 3")
-}
-
 // The other recorded lives are generated natively, and this one by the browser.
 test "a game that was saved by the first version has the same dancer, case, notes and guests" {
   set_time_limit(120s)
@@ -118,14 +109,6 @@ test "a game that was saved by the first version has the same dancer, case, note
     "Emil, her first pupil knew her 1941–1949",
     "Colette, Augustine's niece knew her 1971–1978",
   ]
-}
-
-test "a damaged save gives a fresh game" {
-  tab = open_tab("/")
-  tab.store(:local, "game", `{"curation":{"shown":[64],"exhibitions":[],"phase":"finished"}}`)
-  tab.reload()
-  pick(tab, "Medal, 1919")
-  expect tab.texts(css(".case li button")) == ["1919"]
 }
 
 test "on a phone, nothing spills sideways, and the case stays in view while picking" {

@@ -1,3 +1,4 @@
+// The large picture: its pixels, and presses on its pile.
 import test_tabs { BrowserTab, css, open_tab, wait }
 import ./playing { fill_case, pick, prodigy, prodigy_ids, recluse, resume }
 import ./pointing { Gesture, press_within }

@@ -1,3 +1,4 @@
+// The verdict, the life that she really had, and where they are in the window.
 import test_tabs { BrowserTab, css, open_tab, wait }
 import ./playing { exhibit, just, open_game, prodigy, prodigy_ids, resume, teacher }
 import ./pointing { is_on_screen, press_in_window }

@@ -1,3 +1,4 @@
+// Earning signatures, and spending them on hints. windows.tests has where an answer is shown.
 import test_tabs { BrowserTab, css, open_tab }
 import ./playing {
   edited_save, exhibit, fill_case, just, not_saved, note, open_game, other_tab_saves, pick, prodigy,

@@ -1,3 +1,4 @@
+// The player's notes, and the handbook that compares them with each story.
 import test_tabs { css, open_tab }
 import ./playing { fill_case, note, prodigy }
 

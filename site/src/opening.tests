@@ -1,3 +1,4 @@
+// Opening nights: the guests, their gifts and signatures, and what's overheard.
 import random
 import test_tabs { css, open_tab, role }
 import ./lives/generator { generate }

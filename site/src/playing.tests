@@ -2,6 +2,8 @@
 // were really about defiance, fame, pain, teaching, defiance, poverty, love and solitude.
 import json
 import test_tabs { BrowserTab, css, open_tab }
+import ./rules/curation { Curation }
+import ./rules/saved { BequestNumber, Saved }
 
 // The Prodigy explains all of these but the flag. It's wrong about the 1910s, 1940s and 1970s.
 pub const prodigy: List<Text> = [
@@ -88,6 +90,20 @@ pub fn resume(tab: BrowserTab, ids: List<Int>, times: Size, phase: Str, bequest:
   tab.store(:local, "game", `{"bequest":` + "{bequest}" + `,"curation":{` + curation + `}}`)
   tab.reload()
 }
+
+// The game after these objects have been put in, and exhibited this many times.
+pub fn game_after(number: BequestNumber, ids: [Int], held: Size) -> Saved {
+  var played = Curation()
+  for id in ids { _ = played.put_in(id) }
+  for _ in 0..held {
+    played.open()
+    played.close()
+  }
+
+  Saved { bequest: number, curation: played }
+}
+
+pub fn saved_game(tab: BrowserTab) -> Saved? { json.try_decode<Saved>(try tab.stored(:local, "game")) }
 
 pub fn saved_text(tab: BrowserTab) -> Text {
   tab.stored(:local, "game") else panic("nothing has been saved")

@@ -1,3 +1,4 @@
+// The Undo button: what it takes back, where it stops, and where it and the focus stay.
 import test_tabs { BrowserTab, css }
 import ./playing {
   edited_save, exhibit, fill_case, in_case, make, moved_on, not_saved, note, open_game,

@@ -1,10 +1,11 @@
-// What becomes of moves that couldn't be saved, once another tab moves or there's room again.
+// What becomes of moves that couldn't be saved, once another tab moves or there's room again. What
+// that means for Undo, hints and a damaged save is in their own files.
 import json
 import random
 import test_tabs { BrowserTab, css }
 import ./playing {
-  fill_case, in_case, moved_on, not_saved, note, open_game, other_tab_saves, pick, prodigy, resume,
-  saved_text, scented_ids,
+  fill_case, game_after, in_case, make, moved_on, not_saved, note, open_game, other_tab_saves, pick,
+  prodigy, prodigy_ids, resume, saved_game, saved_text, scented_ids,
 }
 
 with test_tabs
@@ -14,6 +15,20 @@ fn pick_unsaved(tab: BrowserTab, name: Str) {
   pick(tab, name)
   expect tab.is_visible(not_saved)
   tab.set_storage_full(false)
+}
+
+test "a game that can't be saved goes on, and is saved once there's room" {
+  set_time_limit(120s)
+  tab = open_game()
+  resume(tab, prodigy_ids, 0, "arranging")
+  tab.set_storage_full(true)
+  make(tab, :open)
+  expect tab.is_visible(not_saved)
+  make(tab, :close)
+  make(tab, :open)
+  tab.set_storage_full(false)
+  make(tab, :close)
+  expect saved_game(tab) == game_after(1, prodigy_ids, 2)
 }
 
 test "a tab gives up its unsaved move for another tab's, and saves its own from then on" {

@@ -1,6 +1,6 @@
 // What happens to a saved game that can't be read.
 import test_tabs { BrowserTab, css, open_blank_tab, open_tab, wait }
-import ./playing { Move, make, other_tab_saves, pick, prodigy_ids, resume }
+import ./playing { Move, in_case, make, other_tab_saves, pick, prodigy_ids, resume }
 import ./pointing { is_on_screen }
 
 with test_tabs
@@ -45,9 +45,10 @@ const unreadable: List<Text> = [
   `{"guesses":["fame"]}`,
   `{"curation":{"shown":[3,3],"exhibitions":[],"phase":"arranging"}}`,
   `{"curation":{"shown":[],"exhibitions":[],"phase":"dancing"}}`,
+  `{"curation":{"shown":[64],"exhibitions":[],"phase":"finished"}}`,
 ]
 
-test "every kind of unreadable save is announced, and dismissing that saves nothing" {
+test "every kind of unreadable save gives a fresh game, with a notice whose dismissal saves nothing" {
   set_time_limit(120s)
   saved = each(unreadable)
   tab = open_with(saved)
@@ -55,6 +56,8 @@ test "every kind of unreadable save is announced, and dismissing that saves noth
   tab.press_in("Dismiss", "enter")
   expect not tab.is_visible(notice) and tab.is_focused(css("#dancer"))
   expect tab.stored(:local, "game") == saved
+  pick(tab, "Medal, 1919")
+  expect in_case(tab) == "1919"
 }
 
 // The last two have a field from some other version, and an earlier case that can't have been.
