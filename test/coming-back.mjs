@@ -2,7 +2,7 @@
 // Back can bring a page out of the browser's cache, and it's then told that another tab may have
 // moved. If none has, it keeps the moves that it couldn't save.
 import assert from "node:assert/strict"
-import { saveOf, withPage } from "./chromium.mjs"
+import { saveOf, withPage } from "./helpers/chromium.mjs"
 
 function fillStorage() {
   let filler = ""

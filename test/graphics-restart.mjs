@@ -1,7 +1,7 @@
 #!/usr/bin/env node
 // When the browser's graphics restart, every picture comes back by itself.
 import assert from "node:assert/strict"
-import { becomesTrue, prodigy, saveOf, withPage } from "./chromium.mjs"
+import { becomesTrue, prodigy, saveOf, withPage } from "./helpers/chromium.mjs"
 
 // These put canvases on a GPU that's drawn in software, and let it be restarted any number of times.
 const flags = [

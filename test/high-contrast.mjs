@@ -1,8 +1,8 @@
 #!/usr/bin/env node
 // In a light or a dark high-contrast theme, text can be read, and what's chosen can be told apart.
 import assert from "node:assert/strict"
-import { prodigy, saveOf, withPage } from "./chromium.mjs"
-import { contrasts, isMarked, useTheme } from "./contrast.mjs"
+import { prodigy, saveOf, withPage } from "./helpers/chromium.mjs"
+import { contrasts, isMarked, useTheme } from "./helpers/pixels.mjs"
 
 const chosen = ["true", "false"]
 const faults = []
