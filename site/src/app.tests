@@ -1,6 +1,8 @@
 // Filling the case, starting another dancer, old saves, and what holds on every screen.
 import test_tabs { css, open_tab }
-import ./playing { exhibit, fill_case, note, open_game, pick, prodigy, prodigy_ids, resume }
+import ./playing {
+  exhibit, fill_case, note, open_game, pick, prodigy, prodigy_ids, resume, start_bequest,
+}
 
 with test_tabs
 
@@ -77,9 +79,7 @@ test "another dancer starts from nothing, but only once a good number is confirm
 
   tab.click("Cancel")
   expect tab.is_visible("Exhibition 2 of 3")
-  tab.click("Another dancer")
-  tab.type("Bequest number", "2")
-  tab.click("Unpack her boxes")
+  start_bequest(tab, "2")
   expect tab.is_visible("Exhibition 1 of 3")
   expect tab.is_visible("Nine curtain calls. Nobody noticed the blister but me.")
   expect tab.count(css(".vacant")) == 6

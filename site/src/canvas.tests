@@ -1,6 +1,6 @@
 // The large picture: its pixels, and presses on its pile.
 import test_tabs { BrowserTab, css, open_tab, wait }
-import ./playing { fill_case, pick, prodigy, prodigy_ids, recluse, resume }
+import ./playing { fill_case, in_case, pick, prodigy, prodigy_ids, recluse, resume }
 import ./pointing { Gesture, press_within }
 
 with test_tabs
@@ -39,6 +39,36 @@ test "a click on the pile takes that object out, and one beside it takes nothing
   fill_case(tab, prodigy)
   for x in [250.0, 500.0] { press_pile(tab, :click, (x, 400)) }
   expect tab.texts(css(".case li button")) == ["1919", "1922", "1941", "1956", "1960"]
+}
+
+test "a click on the pile can be undone, and takes nothing out once the doors have opened" {
+  set_time_limit(120s)
+  (medal, all_six) = (pile_places[0], "1919 1922 1933 1941 1956 1960")
+  tab = open_gallery()
+  fill_case(tab, prodigy)
+  press_pile(tab, :click, medal)
+  tab.click("Undo")
+  expect tab.is_visible("Undone: took out Medal, 1919.") and in_case(tab) == all_six
+  resume(tab, prodigy_ids, 2, "arranging")
+  for step in ["Open the doors", "See who she was", "Show its shadow"] {
+    tab.click(step)
+    wait(1s)
+    press_pile(tab, :click, medal)
+    expect in_case(tab) == all_six
+  }
+}
+
+test "the picture is named as an empty case until there's an object in it, and again after Undo" {
+  set_time_limit(120s)
+  empty = "An empty glass case, and a bare wall"
+  tab = open_gallery()
+  expect tab.name_of(css("#gallery")) == empty
+  pick(tab, "Empty purse, 1960")
+  expect tab.name_of(css("#gallery"))
+    == "A pile of objects, whose shadow on the wall is The Prodigy"
+  expect tab.is_visible("It explains 1 of 1 object")
+  tab.click("Undo")
+  expect tab.name_of(css("#gallery")) == empty
 }
 
 // Only the Prodigy has her head at the first point, and only the Recluse has a cat at the second.

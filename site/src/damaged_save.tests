@@ -1,6 +1,6 @@
 // What happens to a saved game that can't be read.
 import test_tabs { BrowserTab, css, open_blank_tab, open_tab, wait }
-import ./playing { Move, in_case, make, other_tab_saves, pick, prodigy_ids, resume }
+import ./playing { Move, in_case, make, other_tab_saves, pick, prodigy_ids, resume, start_bequest }
 import ./pointing { is_on_screen }
 
 with test_tabs
@@ -115,13 +115,7 @@ test "any first move ends the notice for good, in every tab, even one that chang
   other = open_with(cut_off)
   tab = open_tab("/")
   expect tab.is_visible(notice) and other.is_visible(notice)
-  if move is some(made) {
-    make(tab, made)
-  } else {
-    tab.click("Another dancer")
-    tab.type("Bequest number", "1")
-    tab.click("Unpack her boxes")
-  }
+  if move is some(made) { make(tab, made) } else { start_bequest(tab, "1") }
 
   expect not tab.is_visible(notice) and not other.is_visible(notice)
   expect tab.stored(:local, "game.unread") == cut_off

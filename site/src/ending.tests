@@ -82,6 +82,22 @@ test "her shadow dances through her real life until a decade is chosen" {
     == "Her shadow as she really was in the 1960s: Poverty"
 }
 
+test "with motion reduced, the ending stays on the decade whose box was open" {
+  set_time_limit(120s)
+  (is_reduced, decade) = each((true, "1950s"), (false, "1910s"))
+  tab = open_game()
+  tab.set_reduced_motion(is_reduced)
+  resume(tab, prodigy_ids, 2, "arranging")
+  for step in [css(".carton", text: "1950s"), "Open the doors", "See who she was"] {
+    tab.click(step)
+  }
+
+  first = "Her shadow as she really was in the {decade}: Defiance"
+  expect tab.name_of(css("#gallery")) == first
+  wait(10s)
+  expect (tab.name_of(css("#gallery")) == first) == is_reduced
+}
+
 test "on a phone, the next game starts at the top, where the new dancer is named" {
   set_time_limit(120s)
   tab = open_tab("/")

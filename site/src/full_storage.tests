@@ -5,7 +5,7 @@ import random
 import test_tabs { BrowserTab, css }
 import ./playing {
   fill_case, game_after, in_case, make, moved_on, not_saved, note, open_game, other_tab_saves, pick,
-  prodigy, prodigy_ids, resume, saved_game, saved_text, scented_ids,
+  prodigy, prodigy_ids, resume, saved_game, saved_text, scented_ids, start_bequest,
 }
 
 with test_tabs
@@ -47,6 +47,35 @@ test "a tab gives up its unsaved move for another tab's, and saves its own from 
     tab.reload()
     expect in_case(tab) == "1919 1922 1916 1941"
   }
+}
+
+test "an opening that couldn't be saved gives way to another tab's move" {
+  set_time_limit(120s)
+  other = open_game()
+  fill_case(other, prodigy)
+  tab = open_game()
+  tab.set_storage_full(true)
+  tab.click("Open the doors")
+  expect tab.is_visible("Opening night") and tab.is_visible(not_saved)
+  tab.set_storage_full(false)
+  other.click("Take out X-ray, 1933")
+  expect in_case(tab) == "1919 1922 1941 1956 1960" and tab.is_visible("Exhibition 1 of 3")
+  expect tab.is_visible("Signatures to spend: 0")
+  expect tab.texts(css(".note")) == List.filled(8, "no note")
+  expect tab.is_disabled("Undo") and not tab.is_visible(not_saved)
+}
+
+test "an unsaved move gives way to another tab's new dancer" {
+  set_time_limit(120s)
+  other = open_game()
+  pick(other, "Medal, 1919")
+  tab = open_game()
+  pick_unsaved(tab, "Door key, 1916")
+  start_bequest(other, "99999")
+  expect tab.is_visible("Raisa Belskaya, dancer, 1902–1990") and in_case(tab) == ""
+  expect tab.is_disabled("Undo") and not tab.is_visible(not_saved)
+  tab.click("Another dancer")
+  expect tab.has_text(css("dialog p"), "Raisa Belskaya is number 99999")
 }
 
 test "with an unsaved move and no word of another tab's, a click or Undo only catches up" {

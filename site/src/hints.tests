@@ -2,7 +2,7 @@
 import test_tabs { BrowserTab, css, open_tab }
 import ./playing {
   edited_save, exhibit, fill_case, just, not_saved, note, open_game, other_tab_saves, pick, prodigy,
-  prodigy_ids, resume, saved_text, scented_ids,
+  prodigy_ids, resume, saved_text, scented_ids, start_bequest,
 }
 import ./pointing { is_on_screen }
 
@@ -155,9 +155,7 @@ test "starting a bequest, even the same one, clears the signatures and the hints
   tab = open_game()
   resume(tab, scented_ids, 1, "arranging")
   tab.click(years)
-  tab.click("Another dancer")
-  tab.type("Bequest number", "1")
-  tab.click("Unpack her boxes")
+  start_bequest(tab, "1")
   expect has_left(tab, 0) and answers(tab).is_empty()
   expect tab.texts(css(".note")) == List.filled(8, "no note")
   exhibit(tab, prodigy)

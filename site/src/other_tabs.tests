@@ -3,8 +3,8 @@
 import json
 import test_tabs { css, open_tab }
 import ./playing {
-  Move, fill_case, game_after, make, moved_on, other_tab_saves, prodigy, prodigy_ids, resume,
-  saved_game,
+  Move, fill_case, game_after, in_case, make, moved_on, open_box, open_game, other_tab_saves, pick,
+  prodigy, prodigy_ids, resume, saved_game, start_bequest,
 }
 import ./rules/saved { Saved }
 
@@ -18,6 +18,18 @@ test "a second tab follows the first, and shares its three exhibitions" {
   other.click("Open the doors")
   tab.click("Back to the storeroom")
   expect other.is_visible("Exhibition 2 of 3")
+}
+
+test "each tab has its own open box, and only the one that starts a bequest goes to the first" {
+  set_time_limit(120s)
+  (tab, other) = (open_game(), open_game())
+  tab.click(css(".carton", text: "1950s"))
+  pick(other, "X-ray, 1933")
+  expect in_case(tab) == "1933" and open_box(tab) == "1950s"
+  start_bequest(tab, "99999")
+  expect open_box(tab) == "1910s" and open_box(other) == "1930s"
+  other.reload()
+  expect open_box(other) == "1910s"
 }
 
 test "a tab that's behind doesn't spend the last exhibition on a case that it isn't showing" {

@@ -60,6 +60,11 @@ pub fn open_game(browser: Str = "tab") -> BrowserTab {
 // The years of the objects in the case, such as "1919 1922".
 pub fn in_case(tab: BrowserTab) -> Text { tab.texts(css(".case li button")).join(" ") }
 
+// The box that's open, such as "1910s".
+pub fn open_box(tab: BrowserTab) -> Text {
+  tab.texts(css("[aria-selected=true] .carton")).join(" ")
+}
+
 // Opens the right box, and clicks an object such as "Medal, 1919".
 pub fn pick(tab: BrowserTab, name: Str) {
   year = name.cut_last(' ').1?.to_int() else panic("{name} has no year")
@@ -83,6 +88,12 @@ pub fn exhibit(tab: BrowserTab, names: [Text]) {
   tab.click(css(".opening > button"))
 }
 
+pub fn start_bequest(tab: BrowserTab, number: Str) {
+  tab.click("Another dancer")
+  tab.type("Bequest number", number)
+  tab.click("Unpack her boxes")
+}
+
 // Loads a saved game in which the objects with these ids have been exhibited this many times.
 pub fn resume(tab: BrowserTab, ids: List<Int>, times: Size, phase: Str, bequest: Int = 1) {
   (shown, exhibitions) = (json.encode(ids), json.encode(List.filled(times, ids)))
@@ -103,7 +114,9 @@ pub fn game_after(number: BequestNumber, ids: [Int], held: Size) -> Saved {
   Saved { bequest: number, curation: played }
 }
 
-pub fn saved_game(tab: BrowserTab) -> Saved? { json.try_decode<Saved>(try tab.stored(:local, "game")) }
+pub fn saved_game(tab: BrowserTab) -> Saved? {
+  json.try_decode<Saved>(try tab.stored(:local, "game"))
+}
 
 pub fn saved_text(tab: BrowserTab) -> Text {
   tab.stored(:local, "game") else panic("nothing has been saved")

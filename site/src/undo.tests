@@ -1,8 +1,8 @@
 // The Undo button: what it takes back, where it stops, and where it and the focus stay.
 import test_tabs { BrowserTab, css }
 import ./playing {
-  edited_save, exhibit, fill_case, in_case, make, moved_on, not_saved, note, open_game,
-  other_tab_saves, pick, prodigy, prodigy_ids, resume, saved_text, scented_ids,
+  edited_save, exhibit, fill_case, in_case, make, moved_on, not_saved, note, open_box, open_game,
+  other_tab_saves, pick, prodigy, prodigy_ids, resume, saved_text, scented_ids, start_bequest,
 }
 import ./pointing { is_on_screen, press_in_window }
 
@@ -57,7 +57,7 @@ test "notes are taken back one at a time, and the open box stays open" {
     ("Undone: your note on the 1910s.", "no note"),
   ] {
     expect undo(tab) == words and tab.texts(css(".note"))[0] == first_note and in_case(tab) == ""
-    expect tab.texts(css("[aria-selected=true] .carton")) == ["1950s"]
+    expect open_box(tab) == "1950s"
   }
 
   // The open box's own field follows too.
@@ -83,9 +83,7 @@ test "there's nothing to undo after starting a bequest, even one that changes no
   tab = open_game()
   pick(tab, "Medal, 1919")
   if number == "1" { tab.click("Take out Medal, 1919") }
-  tab.click("Another dancer")
-  tab.type("Bequest number", number)
-  tab.click("Unpack her boxes")
+  start_bequest(tab, number)
   expect in_case(tab) == "" and tab.is_disabled("Undo")
 }
 
