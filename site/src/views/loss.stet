@@ -1,10 +1,10 @@
 // Says that the saved game couldn't be read.
-import ../game
+import ../saving
 
 pub view LossNotice() {
   // The region is always there, so that a screen reader notices when it's filled.
   <div class="loss" role="alert">
-    if game.loss_notice is some(notice) {
+    if saving.loss_notice is some(notice) {
       <div class="alert warning">
         <p>{notice}</p>
         <button on.click={dismiss()}>"Dismiss"</button>
@@ -15,6 +15,6 @@ pub view LossNotice() {
 
 // This button is about to go, so the focus moves to the dancer's name.
 fn dismiss() {
-  game.dismiss_loss()
+  saving.dismiss_loss()
   Window.focus("dancer")
 }
