@@ -99,7 +99,7 @@ html:has(#notices > *) { scroll-padding-bottom: 70px; }
 
 /* There, the picture can be taller than the window, and has to shrink to be seen whole. */
 @media (width <= 900px) and (height <= 30em) {
-  .revealed:has(.alternative [aria-pressed="true"]) { --picture-height: 95vh; }
+  .revealed:has(.might-have-been [aria-pressed="true"]) { --picture-height: 95vh; }
 }
 
 /* The look exempts whatever is chosen from a high-contrast theme, which would leave our own colors

@@ -62,5 +62,5 @@ await withPage(flags, async page => {
   }
 
   await page.load(saveOf(prodigy, 3, "finished"))
-  await expectAllBack("the ending", { ".alternative canvas": 6 })
+  await expectAllBack("the ending", { ".might-have-been canvas": 6 })
 })

@@ -61,8 +61,8 @@ await withPage([], async page => {
     await expectReadable("the ending", "body")
     await expectMarked("the chosen decade", ".chapter[aria-pressed=true]", "aria-pressed", chosen)
     await page.click("button", "Show its shadow")
-    await expectReadable("what might have been", ".alternative")
-    await expectMarked("Show its shadow", ".alternative button", "aria-pressed", chosen)
+    await expectReadable("what might have been", ".might-have-been")
+    await expectMarked("Show its shadow", ".might-have-been button", "aria-pressed", chosen)
   }
 })
 

@@ -3,7 +3,7 @@ import widgets/toasts
 import ./lives/generator { generate }
 import ./rules/hints { Question }
 import ./rules/life { ObjectId }
-import ./rules/nearest { might_have_been }
+import ./rules/nearest
 import ./rules/saved { BequestNumber, Saved }
 import ./rules/themes { Theme }
 import ./rules/visitors
@@ -16,6 +16,7 @@ pub live life = generate(@bequest)
 pub live progress = saving.current.curation
 pub live hints = saving.current.hints
 pub live signatures = @hints.balance(@life, @progress)
+pub live can_undo = saving.can_undo
 pub live exhibits = @progress.shown.map(id => @life.exhibit(id))
 
 // An empty case tells no story.
@@ -34,26 +35,7 @@ pub live notes = decades.map(decade => {
   }
 })
 
-pub var open_box: Decade = 0
-
-pub fn look_in(decade: Decade) {
-  @open_box = decade
-  @is_imagining = false
-}
-
-pub live alternative = might_have_been(@life, @progress)
-
-// Whether the picture shows what might have been, in place of one of her decades.
-pub var is_imagining = false
-
-pub fn imagine() { @is_imagining = true }
-
-// The next game may be started from another tab.
-task stop_imagining {
-  restart on @bequest, @progress
-
-  @is_imagining = false
-}
+pub live might_have_been = nearest.might_have_been(@life, @progress)
 
 pub fn put_in(id: ObjectId) {
   if @progress.is_full() {
@@ -76,13 +58,8 @@ pub fn ask(question: Question) {
   play(it => it.hints.ask(lived, it.curation, question))
 }
 
-pub live can_undo = saving.can_undo
-
 pub fn undo() {
   if saving.undo() is some(move) { toasts.show(undone(@life, move)) }
 }
 
-pub fn start(number: BequestNumber) {
-  saving.start_over(Saved { bequest: number })
-  @open_box = 0
-}
+pub fn start(number: BequestNumber) { saving.start_over(Saved { bequest: number }) }

@@ -2,12 +2,14 @@
 import widgets/dialog
 import ../game
 import ../rules/saved { BequestNumber, last_bequest }
+import ../viewing
 
 pub view BequestDialog(on.close) {
   var number: BequestNumber? = 1 + Random.below(last_bequest)
 
   fn start() {
     game.start(@number else return)
+    viewing.reset_decade()
     on.close()
 
     // The button that opened this may have gone with the old game.

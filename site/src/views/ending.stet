@@ -1,7 +1,8 @@
 // The verdict on the three exhibitions, and the life that she really had.
 import ../game
 import ../rules/years { Decade, decade_count, decade_name, decade_of, decades }
-import ./alternative { Alternative }
+import ../viewing
+import ./might_have_been { MightHaveBeen }
 
 const time_per_decade = 3s
 
@@ -25,7 +26,7 @@ pub view Ending(on.replay) {
 
     loop {
       for decade in decades {
-        game.look_in(decade)
+        viewing.show_decade(decade)
         await sleep(time_per_decade)
       }
     }
@@ -54,19 +55,19 @@ pub view Ending(on.replay) {
             decade={decade}
             on.choose={
               @is_touring = false
-              game.look_in(decade)
+              viewing.show_decade(decade)
               Window.scroll_into_view("chapter-{decade}")
             }
           />
         </li>
       }
     </ol>
-    if game.alternative is some(objects) {
-      <Alternative
+    if game.might_have_been is some(objects) {
+      <MightHaveBeen
         objects={objects}
         on.show={
           @is_touring = false
-          game.imagine()
+          viewing.show_might_have_been()
           Window.scroll_into_view("gallery")
         }
       />
@@ -83,7 +84,7 @@ view Chapter(decade: Decade, on.choose) {
   <button
     id="chapter-{decade}"
     class="plain chapter theme-{truth.name}"
-    aria-pressed={game.open_box == decade and not game.is_imagining}
+    aria-pressed={viewing.decade == decade and not viewing.shows_might_have_been}
     on.click={on.choose()}
   >
     <span class="when">"{decade_name(decade)} " <b>{truth.label}</b></span>

@@ -9,6 +9,7 @@ import ../paint/scene { Display, Item, Scene, find_in_pile }
 import ../rules/life { ObjectId }
 import ../rules/visitors { Reading, explains }
 import ../rules/years { decade_name }
+import ../viewing
 import ../words/remarks { remark }
 
 // After this many seconds, everything in a scene has come to rest.
@@ -19,14 +20,14 @@ const double_press_time = 500ms
 // The place in the pile that was pressed a moment ago.
 var just_pressed: Int? = none
 
-live imagined = if game.is_imagining { game.alternative } else { none }
+live imagined = if viewing.shows_might_have_been { game.might_have_been } else { none }
 live pile = @imagined else game.progress.shown
 live pile_reading = @imagined.map(objects => game.life.reading_of(objects)) else game.reading
 
 // At the end, the wall shows her as she really was, one decade at a time.
 live is_revealed = game.progress.phase == :finished and @imagined is none
-live true_theme = game.life.truth[game.open_box]
-live true_caption = "{decade_name(game.open_box)}: {@true_theme.label}"
+live true_theme = game.life.truth[viewing.decade]
+live true_caption = "{decade_name(viewing.decade)}: {@true_theme.label}"
 
 live caption = match @pile_reading {
   some(_) if @is_revealed => Caption { lead: "As she really was", title: @true_caption }

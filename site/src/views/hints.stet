@@ -3,6 +3,7 @@ import browser
 import ../game
 import ../rules/hints { Hint, Question, price }
 import ../rules/years { decade_name }
+import ../viewing
 import ../words/answers { asking, reason, reply, stale_mark }
 import ./scrolling { keep_room, place_of, trim_room }
 
@@ -16,7 +17,7 @@ pub view HintDesk() {
       "At the first and second openings, each guest with no objection signs the visitors' book."
     </p>
     <ul class="questions">
-      <Offer id="years" question={:years(game.open_box)}/>
+      <Offer id="years" question={:years(viewing.decade)}/>
       <Offer id="story" question={:story}/>
       <Offer id="swap" question={:swap}/>
     </ul>

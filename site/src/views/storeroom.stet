@@ -3,6 +3,7 @@ import widgets/tabs
 import ../game
 import ../rules/life { ObjectId, giver_of }
 import ../rules/years { Decade, decade_name, decades }
+import ../viewing
 import ./hints { HintDesk }
 import ./notes { NoteField, NoteMark }
 import ./pictures { JumblePicture, ObjectPicture }
@@ -14,15 +15,15 @@ pub view Storeroom() {
       id="boxes"
       aria-label="Her boxes"
       items={decades}
-      selected={game.open_box}
-      on.select={game.look_in(value)}
+      selected={viewing.decade}
+      on.select={viewing.show_decade(value)}
     >
       view label(decade) { <BoxFront decade={decade}/> }
     </tabs.Tabs>
     <tabs.Panel id="boxes">
-      <BoxHeading decade={game.open_box}/>
+      <BoxHeading decade={viewing.decade}/>
       <ul class="objects" on.focusin={scrolling.show_all_of_focus()}>
-        for id in game.progress.box(game.life, game.open_box) { <li><TaggedObject id={id}/></li> }
+        for id in game.progress.box(game.life, viewing.decade) { <li><TaggedObject id={id}/></li> }
       </ul>
     </tabs.Panel>
     <HintDesk/>

@@ -1,13 +1,14 @@
 // The just case that was nearest to the third exhibition.
 import ../game
 import ../rules/life { ObjectId }
+import ../viewing
 import ./pictures { ObjectPicture }
 
-pub view Alternative(objects: List<ObjectId>, on.show) {
-  <section class="alternative" aria-labelledby="alternative">
+pub view MightHaveBeen(objects: List<ObjectId>, on.show) {
+  <section class="might-have-been" aria-labelledby="might-have-been">
     <header>
-      <h2 id="alternative">"What might have been"</h2>
-      <button aria-pressed={game.is_imagining} on.click={on.show()}>"Show its shadow"</button>
+      <h2 id="might-have-been">"What might have been"</h2>
+      <button aria-pressed={viewing.shows_might_have_been} on.click={on.show()}>"Show its shadow"</button>
     </header>
     <ul>
       for id in objects {

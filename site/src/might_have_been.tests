@@ -5,7 +5,7 @@ import ./pointing { is_on_screen }
 
 with test_tabs
 
-const imagined = "What might have been: a pile whose shadow on the wall is The Prodigy"
+const picture_name = "What might have been: a pile whose shadow on the wall is The Prodigy"
 
 test "a just case has nothing that might have been, and only a hint that was paid for counts" {
   set_time_limit(120s)
@@ -27,14 +27,15 @@ test "a lower score is followed by the nearest just case, with what the player h
   expect not tab.is_visible("What might have been")
   tab.click("See who she was")
   expect tab.is_visible("Hints used: 0") and tab.is_visible("What might have been")
-  expect tab.texts(css(".chapters + .alternative li b")) == [
+  expect tab.texts(css(".chapters + .might-have-been li b")) == [
     "Mask, 1919", "Tiara, 1927", "Metronome, 1948", "Red flag, 1956", "Empty purse, 1960",
     "Scent bottle, 1972",
   ]
-  expect tab.texts(css(".alternative li:has(.had) b")) == ["Red flag, 1956", "Empty purse, 1960"]
+  expect tab.texts(css(".might-have-been li:has(.had) b"))
+    == ["Red flag, 1956", "Empty purse, 1960"]
   expect tab.texts(css(".had")) == ["You had this", "You had this"]
-  expect tab.count(css(".alternative li canvas")) == 6
-  expect tab.texts(css(".alternative li p"))[0]
+  expect tab.count(css(".might-have-been li canvas")) == 6
+  expect tab.texts(css(".might-have-been li p"))[0]
     == "Worn to the carnival I was forbidden. You held the ladder, Clothilde."
 
   // Seven is under eight too.
@@ -67,7 +68,7 @@ test "its shadow is shown with its own pile until a decade is chosen, and the th
   own = colors(tab)
   tab.click("Show its shadow")
   shown = colors(tab)
-  expect tab.name_of(css("#gallery")) == imagined
+  expect tab.name_of(css("#gallery")) == picture_name
   expect is_on_screen(tab.bounding_box(css("#gallery")), 390, 800)
   expect tab.texts(css(".attempts b")).last() == "5 of 8" and tab.count(css(".missed")) == 3
   expect tab.texts(css(".case li")) == ["1919", "1922", "1933", "1941", "1956", "1960"]
@@ -98,7 +99,7 @@ test "on any screen, the keyboard brings the whole picture into view, and the to
   expect not tab.bounding_box(css(":focus")).overlaps(tab.bounding_box(css("#gallery")))
   tab.press("enter")
   wait(7s)
-  expect tab.name_of(css("#gallery")) == imagined
+  expect tab.name_of(css("#gallery")) == picture_name
   expect is_on_screen(tab.bounding_box(css("#gallery")), width, height)
   expect not tab.overflows_horizontally(css("html"))
 }
@@ -108,7 +109,7 @@ test "another tab's next ending starts with her as she really was" {
   tab = open_game()
   resume(tab, prodigy_ids, 3, "finished")
   tab.click("Show its shadow")
-  expect tab.name_of(css("#gallery")) == imagined
+  expect tab.name_of(css("#gallery")) == picture_name
   resume(open_tab("/"), scented_ids, 3, "finished")
   expect tab.name_of(css("#gallery")).starts_with("Her shadow as she really was")
 }

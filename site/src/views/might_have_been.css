@@ -1,4 +1,4 @@
-.alternative { display: grid; gap: 10px; padding: 14px; border-radius: 8px; background: var(--baize); }
+.might-have-been { display: grid; gap: 10px; padding: 14px; border-radius: 8px; background: var(--baize); }
 header { display: flex; flex-wrap: wrap; align-items: center; justify-content: space-between; gap: 6px 12px; }
 h2 { margin: 0; color: var(--lamplight); font-size: 1.4rem; }
 button { min-height: 42px; border: 1px solid var(--lamplight); scroll-margin-block: calc(var(--covered, 0px) + 6px) 6px; }
