@@ -8,7 +8,7 @@ import ../paint/room { Caption }
 import ../paint/scene { Display, Item, Scene, find_in_pile }
 import ../rules/life { ObjectId }
 import ../rules/visitors { Reading, explains }
-import ../rules/years { decade_name }
+import ../rules/years { Decade, decade_name }
 import ../viewing
 import ../words/remarks { remark }
 
@@ -20,44 +20,75 @@ const double_press_time = 500ms
 // The place in the pile that was pressed a moment ago.
 var just_pressed: Int? = none
 
-live imagined = if viewing.shows_might_have_been { game.might_have_been } else { none }
-live pile = @imagined else game.progress.shown
-live pile_reading = @imagined.map(objects => game.life.reading_of(objects)) else game.reading
+// `name` is what a screen reader says.
+data Picture { display: Display, caption: Caption, name: Text }
 
-// At the end, the wall shows her as she really was, one decade at a time.
-live is_revealed = game.progress.phase == :finished and @imagined is none
-live true_theme = game.life.truth[viewing.decade]
-live true_caption = "{decade_name(viewing.decade)}: {@true_theme.label}"
-
-live caption = match @pile_reading {
-  some(_) if @is_revealed => Caption { lead: "As she really was", title: @true_caption }
-  some(reading) if @imagined is not none => Caption {
-    lead: reading.story.title,
-    title: "What might have been",
-  }
-  some(reading) => Caption { lead: game.life.dancer.name, title: reading.story.title }
-  none => Caption { lead: game.life.dancer.name, title: "Who was she?" }
+live picture = match game.reading {
+  none => empty_case()
+  some(reading) if game.progress.phase != :finished => visitors_story(reading)
+  some(_) if viewing.shows_might_have_been and game.might_have_been is some(objects) =>
+    might_have_been(objects)
+  some(reading) => real_decade(reading, viewing.decade)
 }
 
-live display = match @pile_reading {
-  some(reading) => Display {
-    items: @pile.map(id => item(id, reading)),
-    figure: if @is_revealed {
-      figures.of_theme(@true_theme)
-    } else {
-      figures.of_story(reading.story)
+fn empty_case() -> Picture {
+  Picture {
+    display: Display { items: [], figure: none, is_crowded: false },
+    caption: Caption { lead: game.life.dancer.name, title: "Who was she?" },
+    name: "An empty glass case, and a bare wall",
+  }
+}
+
+fn visitors_story(reading: Reading) -> Picture {
+  Picture {
+    display: as_read(game.progress.shown, reading, is_crowded: game.progress.phase == :opening),
+    caption: Caption { lead: game.life.dancer.name, title: reading.story.title },
+    name: "A pile of objects, whose shadow on the wall is {reading.story.title}",
+  }
+}
+
+fn might_have_been(objects: [ObjectId]) -> Picture {
+  reading = game.life.reading_of(objects)
+  Picture {
+    display: as_read(objects, reading, is_crowded: false),
+    caption: Caption { lead: reading.story.title, title: "What might have been" },
+    name: "What might have been: a pile whose shadow on the wall is {reading.story.title}",
+  }
+}
+
+// The wall shows her as she really was, and so no object is left lying beside her.
+fn real_decade(reading: Reading, decade: Decade) -> Picture {
+  theme = game.life.truth[decade]
+  title = "{decade_name(decade)}: {theme.label}"
+  Picture {
+    display: Display {
+      items: game.progress.shown.map(id => Item { ..item(id, reading), is_explained: true }),
+      figure: figures.of_theme(theme),
+      is_crowded: false,
     },
-    is_crowded: game.progress.phase == :opening,
+    caption: Caption { lead: "As she really was", title },
+    name: "Her shadow as she really was in the {title}",
   }
-  none => Display { items: [], figure: none, is_crowded: false }
 }
 
-live description = match @pile_reading {
-  some(_) if @is_revealed => "Her shadow as she really was in the {@true_caption}"
-  some(reading) if @imagined is not none =>
-    "What might have been: a pile whose shadow on the wall is {reading.story.title}"
-  some(reading) => "A pile of objects, whose shadow on the wall is {reading.story.title}"
-  none => "An empty glass case, and a bare wall"
+// A pile, with the shadow of the story that visitors read into it.
+fn as_read(pile: [ObjectId], reading: Reading, is_crowded: Bool) -> Display {
+  Display {
+    items: pile.map(id => item(id, reading)),
+    figure: figures.of_story(reading.story),
+    is_crowded,
+  }
+}
+
+fn item(id: ObjectId, reading: Reading) -> Item {
+  exhibit = game.life.exhibit(id)
+  Item {
+    id,
+    kind: exhibit.kind,
+    is_explained: explains(reading.story, exhibit),
+    name: game.life.name_of(id),
+    remark: remark(exhibit, reading),
+  }
 }
 
 pub view Gallery() {
@@ -66,21 +97,10 @@ pub view Gallery() {
     <canvas
       id="gallery"
       role="img"
-      aria-label={@description}
+      aria-label={@picture.name}
       on.mount={await animate(element)}
     ></canvas>
   </div>
-}
-
-fn item(id: ObjectId, reading: Reading) -> Item {
-  exhibit = game.life.exhibit(id)
-  Item {
-    id,
-    kind: exhibit.kind,
-    is_explained: @is_revealed or explains(reading.story, exhibit),
-    name: game.life.name_of(id),
-    remark: remark(exhibit, reading),
-  }
 }
 
 fn take_from_pile(event: PointerEvent) {
@@ -108,9 +128,9 @@ fn animate(canvas: HTMLCanvasElement) {
     now = await Window.next_frame()
     if Window.matches_media("(prefers-reduced-motion: reduce)") {
       current = Scene {}
-      current.advance(@display, settling_time)
+      current.advance(@picture.display, settling_time)
     } else {
-      current.advance(@display, (now - last_frame) / 1000.0)
+      current.advance(@picture.display, (now - last_frame) / 1000.0)
     }
 
     last_frame = now
@@ -119,7 +139,7 @@ fn animate(canvas: HTMLCanvasElement) {
       pen,
       stencil,
       current,
-      @caption,
+      @picture.caption,
       "{game.life.dancer.born} – {game.life.dancer.died}",
     )
   }
