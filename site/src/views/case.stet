@@ -41,14 +41,10 @@ view UndoButton() {
   </button>
 }
 
-// If the page got shorter while it was scrolled to its foot, the button would slide down.
 action undo() {
   overlap if running
 
-  scrolling.keep_room(0.0)
-  game.undo()
-  await next_draw()
-  scrolling.trim_room()
+  await scrolling.keep_still(() => game.undo())
 }
 
 view OpenButton() {
