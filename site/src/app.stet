@@ -28,9 +28,9 @@ view Page() {
       </div>
     </header>
     <LossNotice/>
-    <main class.revealed={game.progress.phase == :finished}>
+    <main class="phase-{game.progress.phase.name}">
       <div class="gallery">
-        <div class="stage" class.pinned={game.progress.phase == :arranging}>
+        <div class="stage">
           <Gallery/>
           <Case/>
         </div>
