@@ -4,13 +4,13 @@ import ../rules/life {
   Acquaintance, AcquaintanceId, Dancer, Event, EventId, Life, Object, acquaintance_count,
   event_count, keepsake_of,
 }
-import ../rules/solution { find_just_case }
 import ../rules/years { Decade, Span, Year, decade_count, decade_of, decades, years_of }
 import ./chapter { Chapter, Tagged }
 import ./childhood
 import ./later
 import ./names
 import ./prime
+import ./solvable { find_just_case }
 
 const episodes_per_chapter = 3
 

@@ -1,11 +1,11 @@
 // The questions that signatures pay for, and the answers that the player has had.
 import json { Json }
 import ./curation { Curation }
+import ./justice { are_distinct, is_just }
 import ./knowledge { voucher }
 import ./life { Life, ObjectId }
 import ./nearest { is_within_reach, lies_before, nearest_just_case, swaps_to }
 import ./signatures { earned }
-import ./solution { are_distinct, is_just }
 import ./stories { Story }
 import ./themes { Theme }
 import ./years { Decade }

@@ -1,8 +1,8 @@
-// The just case that's nearest to the player's. Unlike the generator's search, which has to stay as
-// it is so that lives do, this one misses no case, however clever.
+// The just case that's nearest to the player's. Unlike the generator's search, in
+// lives/solvable.stet, this one misses no case, however clever.
 import ./curation { Curation }
+import ./justice { are_distinct, is_just }
 import ./life { Life, ObjectId, case_size, object_count }
-import ./solution { are_distinct, is_just }
 import ./stories { Story }
 import ./visitors { explains }
 import ./years { Decade, decade_count, decade_of, decades }

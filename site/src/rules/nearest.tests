@@ -1,7 +1,7 @@
 import random
 import ../lives/generator { generate }
+import ../lives/solvable { find_just_case }
 import ./arranging { arranged, prodigy }
-import ./solution { find_just_case }
 
 test "the Prodigy case has no just case near it or far, until the last keepsakes come" {
   lived = generate(1)

@@ -1,25 +1,18 @@
-import ./life { Life, ObjectId, case_size, object_count }
-import ./stories { Story }
-import ./years { Decade, decade_count, decade_of, decades }
+// The generator's search, which decides whether a draft of a life is kept.
+//
+// Never change which lives this finds a case for, even to make it cleverer. Other drafts would be
+// kept, and so a number would give a different life, in saved games too. The hints have a search of
+// their own, in rules/nearest.stet, and the two have to stay apart.
+import ../rules/justice { are_distinct, is_just }
+import ../rules/life { Life, ObjectId, case_size, object_count }
+import ../rules/stories { Story }
+import ../rules/years { Decade, decade_count, decade_of, decades }
 
 // A story has to be true of the two gaps, and it seldom wins without two exhibits as well.
 const fewest_true_decades = 4
 
 // What could stand for one decade.
 data Choice { objects: List<ObjectId>, can_be_gap: Bool }
-
-// Whether this is a full case, from which visitors get every decade right.
-pub spec fn is_just(life: Life, shown: [ObjectId]) -> Bool {
-  shown.size == 6 and are_distinct(shown) and every decade: Decade {
-    life.reading_of(shown).beliefs[decade].theme == life.truth[decade]
-  }
-}
-
-pub spec fn are_distinct(ids: [ObjectId]) -> Bool {
-  every later in 0..ids.size {
-    every earlier in 0..later { ids[earlier] != ids[later] }
-  }
-}
 
 // Looks for six objects from which visitors would get every decade right. It tries only those that
 // look like what happened, and at most one from each decade, so it may miss a cleverer case.
