@@ -111,7 +111,7 @@ test "the notice is in view and reaches a screen reader, and looking around does
 
 test "any first move ends the notice for good, in every tab, even one that changes nothing" {
   set_time_limit(120s)
-  move = each(some(Move.put_in), some(Move.guess), some(Move.start), none)
+  move = each(some(Move.put_in), some(Move.note), some(Move.start), none)
   other = open_with(cut_off)
   tab = open_tab("/")
   expect tab.is_visible(notice) and other.is_visible(notice)
@@ -158,7 +158,7 @@ test "damage is announced whenever it comes, and a game is called new only if it
   }
 
   tab.store(:local, "game", cut_off, is_heard: is_heard)
-  if not is_heard { make(tab, :guess) }
+  if not is_heard { make(tab, :note) }
   expect tab.texts(css("[role=alert] p")) == [if has_played { later_notice } else { notice }]
   expect tab.count(css(".case li button")) == if has_played { 1 } else { 0 }
   expect tab.stored(:local, "game") == cut_off

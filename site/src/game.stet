@@ -26,7 +26,7 @@ pub live reading: visitors.Reading? = if @exhibits.is_empty() {
   @life.reading_of(@progress.shown)
 }
 
-// A guest's word or a hint takes the place of the player's guess.
+// A guest's word or a hint takes the place of the player's own note.
 pub live notes = decades.map(decade => {
   if @hints.is_settled(@life, @progress, decade) {
     some(@life.truth[decade])
@@ -51,7 +51,7 @@ pub fn open() { play(it => it.curation.open()) }
 
 pub fn close() { play(it => it.curation.close()) }
 
-pub fn guess(decade: Decade, theme: Theme?) { play_undoable(:note(decade, theme)) }
+pub fn set_note(decade: Decade, theme: Theme?) { play_undoable(:note(decade, theme)) }
 
 pub fn ask(question: Question) {
   lived = @life

@@ -133,7 +133,7 @@ pub fn other_tab_saves(tab: BrowserTab, save: Str, is_heard: Bool) {
   tab.store(:local, "game", save, is_heard: is_heard)
 }
 
-pub type Move = put_in | take_out | open | close | guess | ask | start
+pub type Move = put_in | take_out | open | close | note | ask | start
 
 pub fn make(tab: BrowserTab, move: Move) {
   match move {
@@ -141,7 +141,7 @@ pub fn make(tab: BrowserTab, move: Move) {
     :take_out => tab.click("Take out Medal, 1919")
     :open => tab.click("Open the doors")
     :close => tab.click("Back to the storeroom")
-    :guess => tab.type(css("select"), "Fame")
+    :note => tab.type(css("select"), "Fame")
     :ask => tab.click("What were these years about?")
     :start => {
       tab.click("Another dancer")

@@ -1,4 +1,5 @@
-// The player's progress: what's in the case, and the exhibitions that have opened.
+// The player's progress: what's in the case, and the exhibitions that have opened. Saved games fix
+// the names of these phases and fields.
 import json { Json }
 import ./life {
   AcquaintanceId, Life, ObjectId, acquaintance_count, case_size, inherited_count, keepsake_of,

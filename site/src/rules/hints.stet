@@ -1,4 +1,5 @@
-// The questions that signatures pay for, and the answers that the player has had.
+// The questions that signatures pay for, and the answers that the player has had. Saved games fix
+// the names of the cases and fields of Question, Answer, Hint and Hints.
 import json { Json }
 import ./curation { Curation }
 import ./justice { are_distinct, is_just }

@@ -1,7 +1,8 @@
 import ./themes { Theme }
 
 // What an object is, to someone who can't read its tag. `face` is what it looks like, and `stretch`
-// is what it can be made to mean if a story needs it to.
+// is what it can be made to mean if a story needs it to. The fingerprints in lives/bequests.tests
+// fix the names on the left.
 pub table Kind | noun: Str        | face: Theme | stretch: Theme {
   bouquet      | "Dried roses"    | :fame       | :love
   poster       | "Playbill"       | :fame       | :defiance

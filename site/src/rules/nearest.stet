@@ -14,8 +14,9 @@ const swap_cost = case_size + 1
 
 type Cost = Int where 0 <= it <= swap_cost + 1
 
-// `costs` has what it would cost to have each object in the case, by its id.
-data Museum { life: Life, costs: List<Cost> where it.size == object_count }
+// A life, with what it would cost to have each of its objects in the case, by their ids. The
+// cheapest just case is the nearest.
+data CostedLife { life: Life, costs: List<Cost> where it.size == object_count }
 
 // Whether this is a just case that the museum could show now.
 pub spec fn is_within_reach(lived: Life, progress: Curation, six: [ObjectId]) -> Bool {
@@ -106,7 +107,7 @@ fn nearest_among(lived: Life, objects: [ObjectId], shown: [ObjectId]) -> List<Ob
     object_count,
     id => Cost(swap_cost * Int(not shown.has(id)) + Int(not lived.is_honest(id))),
   )
-  museum = Museum { life: lived, costs }
+  costed = CostedLife { life: lived, costs }
   cheapest_first = objects.sorted_by(id => costs[id])
   var best: List<ObjectId>? = none
   for done, story in Story.all {
@@ -118,28 +119,28 @@ fn nearest_among(lived: Life, objects: [ObjectId], shown: [ObjectId]) -> List<Ob
       if is_just(lived, rival)
           and Int(lived.reading_of(rival).story) < done
           and every id in rival { objects.has(id) } {
-        museum.is_matched(rival, best)
+        costed.is_matched(rival, best)
       }
     }
 
-    usable = cheapest_first.filter(id => not museum.misleads(story, id))
+    usable = cheapest_first.filter(id => not costed.misleads(story, id))
     prove every rival: List<ObjectId> {
-      if museum.is_target(story, rival) and every id in rival { objects.has(id) } {
+      if costed.is_target(story, rival) and every id in rival { objects.has(id) } {
         can_become([], usable, rival)
       }
     } by {
-      nothing_misleads(museum, story, rival)
+      nothing_misleads(costed, story, rival)
     }
 
-    museum.search(story, [], usable, edit best)
+    costed.search(story, [], usable, edit best)
   }
 
   prove every rival: List<ObjectId> {
-    if is_just(lived, rival) and museum.is_matched(rival, best) {
+    if is_just(lived, rival) and costed.is_matched(rival, best) {
       best is some(six) and is_as_near(lived, shown, six, rival)
     }
   } by {
-    if best is some(six) { rank_is_nearness(museum, shown, six, rival) }
+    if best is some(six) { rank_is_nearness(costed, shown, six, rival) }
   }
 
   best
@@ -147,7 +148,7 @@ fn nearest_among(lived: Life, objects: [ObjectId], shown: [ObjectId]) -> List<Ob
 
 // Tries each way of filling the case from `rest` in which visitors might choose this story. `rest`
 // has the cheapest objects first.
-fn Museum.search(
+fn CostedLife.search(
   self,
   story: Story,
   chosen: [ObjectId],
@@ -237,7 +238,7 @@ fn Museum.search(
   }
 }
 
-fn Museum.consider(self, chosen: [ObjectId], edit best: List<ObjectId>?) {
+fn CostedLife.consider(self, chosen: [ObjectId], edit best: List<ObjectId>?) {
   proved require chosen.size == case_size and are_distinct(chosen)
   claim @is_kept_or_made(best, old best, chosen, [])
   claim every rival: List<ObjectId> {
@@ -262,41 +263,41 @@ fn Museum.consider(self, chosen: [ObjectId], edit best: List<ObjectId>?) {
 
 // Whether the story would win if it explained all that's still to come. It loses a tie to any story
 // that's listed before it.
-fn Museum.can_win(self, story: Story, chosen: [ObjectId]) -> Bool {
+fn CostedLife.can_win(self, story: Story, chosen: [ObjectId]) -> Bool {
   most = @votes(story, chosen) + case_size - chosen.size
   Story.all.all(other => @votes(other, chosen) + Int(Int(other) < Int(story)) <= most)
 }
 
-fn Museum.votes(self, story: Story, chosen: [ObjectId]) -> Int {
+fn CostedLife.votes(self, story: Story, chosen: [ObjectId]) -> Int {
   chosen.count(id => explains(story, @life.exhibit(id)))
 }
 
 // Whether visitors would take this object as evidence for a part of the story that's wrong.
-fn Museum.misleads(self, story: Story, id: ObjectId) -> Bool {
+fn CostedLife.misleads(self, story: Story, id: ObjectId) -> Bool {
   decade = decade_of(@life.year_of(id))
   story.theme_in(decade) != @life.truth[decade] and explains(story, @life.exhibit(id))
 }
 
 // A decade that the story gets wrong can only be put right by an object that looks like the truth.
-fn Museum.missing_exception(self, story: Story, chosen: [ObjectId]) -> Decade? {
+fn CostedLife.missing_exception(self, story: Story, chosen: [ObjectId]) -> Decade? {
   decades.first_where(
     decade => story.theme_in(decade) != @life.truth[decade]
       and not chosen.any(id => @is_honest_about(id, decade))
   )
 }
 
-fn Museum.is_honest_about(self, id: ObjectId, decade: Decade) -> Bool {
+fn CostedLife.is_honest_about(self, id: ObjectId, decade: Decade) -> Bool {
   decade_of(@life.year_of(id)) == decade and @life.is_honest(id)
 }
 
 // This can only rise as objects are added, so the search can leave a case that already costs more.
-fn Museum.cost(self, chosen: [ObjectId]) -> Int {
+fn CostedLife.cost(self, chosen: [ObjectId]) -> Int {
   claim result == @total(chosen)
 
   chosen.sum(id => Int(@costs[id]))
 }
 
-fn Museum.rank(self, chosen: [ObjectId]) -> (Int, List<Int>) {
+fn CostedLife.rank(self, chosen: [ObjectId]) -> (Int, List<Int>) {
   claim result.0 == @total(chosen) and result.1 == places_of(@life, chosen)
 
   (@cost(chosen), chosen.map(id => @life.place_of(id)))

@@ -2,7 +2,8 @@ import json { Json }
 import ./themes { Theme }
 import ./years { Decade, decade_count }
 
-// The lives that visitors know before they come in, with a theme for each decade.
+// The lives that visitors know before they come in, with a theme for each decade. Saved hints
+// fix the names on the left.
 pub table Story | title: Str    | arc: [Theme; 8] {
   star          | "The Star"    | [:want, :want, :fame, :fame, :fame, :fame, :love, :love]
   teacher       | "The Teacher" | [:hurt, :hurt, :teaching, :teaching, :teaching, :teaching, :teaching, :fame]

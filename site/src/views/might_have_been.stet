@@ -8,7 +8,9 @@ pub view MightHaveBeen(objects: List<ObjectId>, on.show) {
   <section class="might-have-been" aria-labelledby="might-have-been">
     <header>
       <h2 id="might-have-been">"What might have been"</h2>
-      <button aria-pressed={viewing.shows_might_have_been} on.click={on.show()}>"Show its shadow"</button>
+      <button aria-pressed={viewing.shows_might_have_been} on.click={on.show()}>
+        "Show its shadow"
+      </button>
     </header>
     <ul>
       for id in objects {

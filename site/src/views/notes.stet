@@ -35,7 +35,7 @@ pub view NoteField(decade: Decade) {
       <select
         key={decade}
         value={game.notes[decade]?.name else ""}
-        on.change={game.guess(decade, Theme.from_name(value))}
+        on.change={game.set_note(decade, Theme.from_name(value))}
       >
         <option value="">"not sure yet"</option>
         for theme in Theme.all { <option value={theme.name}>{theme.label}</option> }

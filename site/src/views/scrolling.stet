@@ -17,7 +17,9 @@ pub var least_height = 0.0
 
 // Makes a move without the button that was pressed sliding down, as it would if the page got
 // shorter while it was scrolled to its foot.
-pub fn keep_still(move: fn()) { await with_room(0.0, move, () => {}) }
+pub fn keep_still(move: fn()) {
+  await with_room(0.0, move, () => {})
+}
 
 // Makes a move that adds an answer, and shows it. `button` and `answer` are selectors.
 pub fn show_answer(button: Str, answer: Str, move: fn()) {

@@ -2,7 +2,7 @@
 part of nearest
 
 // Whether this is a just case from which visitors take this story.
-spec fn Museum.is_target(self, story: Story, rival: [ObjectId]) -> Bool {
+spec fn CostedLife.is_target(self, story: Story, rival: [ObjectId]) -> Bool {
   opaque
   is_just(@life, rival) and @life.reading_of(rival).story == story
 }
@@ -12,12 +12,12 @@ spec fn can_become(chosen: [ObjectId], rest: [ObjectId], rival: [ObjectId]) -> B
   (every id in chosen { rival.has(id) }) and every id in rival { chosen.has(id) or rest.has(id) }
 }
 
-spec fn Museum.total(self, ids: [ObjectId]) -> Int { ids.sum(id => Int(@costs[id])) }
+spec fn CostedLife.total(self, ids: [ObjectId]) -> Int { ids.sum(id => Int(@costs[id])) }
 
 spec fn places_of(lived: Life, ids: [ObjectId]) -> [Int] { ids.map(id => lived.place_of(id)) }
 
 // Whether the best so far ranks no worse than the rival.
-spec fn Museum.is_matched(self, rival: [ObjectId], best: List<ObjectId>?) -> Bool {
+spec fn CostedLife.is_matched(self, rival: [ObjectId], best: List<ObjectId>?) -> Bool {
   best is some(found)
     and @total(found) <= @total(rival)
     and if is_listed(@life, rival) and @total(found) == @total(rival) {
@@ -26,7 +26,7 @@ spec fn Museum.is_matched(self, rival: [ObjectId], best: List<ObjectId>?) -> Boo
 }
 
 // Whether the best is as it was before, or is a just case of these objects.
-spec fn Museum.is_kept_or_made(
+spec fn CostedLife.is_kept_or_made(
   self,
   best: List<ObjectId>?,
   before: List<ObjectId>?,
@@ -40,7 +40,7 @@ spec fn Museum.is_kept_or_made(
       and every id in six { chosen.has(id) or rest.has(id) })
 }
 
-spec fn Museum.is_cheapest_first(self, ids: [ObjectId]) -> Bool {
+spec fn CostedLife.is_cheapest_first(self, ids: [ObjectId]) -> Bool {
   every later in 0..ids.size {
     every earlier in 0..later { @costs[ids[earlier]] <= @costs[ids[later]] }
   }
@@ -66,89 +66,94 @@ proof fn splits(chosen: [ObjectId], rival: [ObjectId]) {
   }
 }
 
-proof fn rest_costs_at_least(museum: Museum, chosen: [ObjectId], rival: [ObjectId], least: Int) {
+proof fn rest_costs_at_least(
+  costed: CostedLife,
+  chosen: [ObjectId],
+  rival: [ObjectId],
+  least: Int,
+) {
   require are_distinct(chosen), are_distinct(rival), every id in chosen { rival.has(id) }
-  require every id in rival { chosen.has(id) or museum.costs[id] >= least }
+  require every id in rival { chosen.has(id) or costed.costs[id] >= least }
 
-  claim museum.total(chosen) + (rival.size - chosen.size) * least <= museum.total(rival)
+  claim costed.total(chosen) + (rival.size - chosen.size) * least <= costed.total(rival)
 
   splits(chosen, rival)
   others = rival.filter(id => not chosen.has(id))
-  prove others.sum(id => Int(museum.costs[id])) >= others.size * least
+  prove others.sum(id => Int(costed.costs[id])) >= others.size * least
 }
 
-proof fn part_can_win(museum: Museum, story: Story, chosen: [ObjectId], rival: [ObjectId]) {
-  require museum.is_target(story, rival), are_distinct(chosen), every id in chosen { rival.has(id) }
+proof fn part_can_win(costed: CostedLife, story: Story, chosen: [ObjectId], rival: [ObjectId]) {
+  require costed.is_target(story, rival), are_distinct(chosen), every id in chosen { rival.has(id) }
 
-  claim museum.can_win(story, chosen)
+  claim costed.can_win(story, chosen)
 
   splits(chosen, rival)
-  exhibits = rival.map(id => museum.life.exhibit(id))
+  exhibits = rival.map(id => costed.life.exhibit(id))
   prove every other: Story {
-    museum.votes(other, rival) == visitors.count_explained(other, exhibits)
+    costed.votes(other, rival) == visitors.count_explained(other, exhibits)
   }
 
   prove every other: Story {
-    0 <= museum.votes(other, rival) - museum.votes(other, chosen) <= case_size - chosen.size
+    0 <= costed.votes(other, rival) - costed.votes(other, chosen) <= case_size - chosen.size
   }
 }
 
-proof fn has_exception(museum: Museum, story: Story, rival: [ObjectId], decade: Decade) {
-  require museum.is_target(story, rival), story.theme_in(decade) != museum.life.truth[decade]
+proof fn has_exception(costed: CostedLife, story: Story, rival: [ObjectId], decade: Decade) {
+  require costed.is_target(story, rival), story.theme_in(decade) != costed.life.truth[decade]
 
-  claim any id in rival { museum.is_honest_about(id, decade) }
+  claim any id in rival { costed.is_honest_about(id, decade) }
   claim every id in rival {
-    decade_of(museum.life.year_of(id)) != decade or not explains(story, museum.life.exhibit(id))
+    decade_of(costed.life.year_of(id)) != decade or not explains(story, costed.life.exhibit(id))
   }
 
   // Visitors have this decade right and their story doesn't, so they made an exception of it.
-  prove museum.life.reading_of(rival).beliefs[decade].basis == :exception
+  prove costed.life.reading_of(rival).beliefs[decade].basis == :exception
 }
 
-proof fn nothing_misleads(museum: Museum, story: Story, rival: [ObjectId]) {
-  require museum.is_target(story, rival)
+proof fn nothing_misleads(costed: CostedLife, story: Story, rival: [ObjectId]) {
+  require costed.is_target(story, rival)
 
-  claim every id in rival { not museum.misleads(story, id) }
+  claim every id in rival { not costed.misleads(story, id) }
 }
 
-proof fn listing_matches(museum: Museum, listed: List<ObjectId>, rival: [ObjectId]) {
-  require is_just(museum.life, rival), is_permutation(listed, rival), is_listed(museum.life, listed)
+proof fn listing_matches(costed: CostedLife, listed: List<ObjectId>, rival: [ObjectId]) {
+  require is_just(costed.life, rival), is_permutation(listed, rival), is_listed(costed.life, listed)
 
-  claim is_just(museum.life, listed) and museum.is_matched(rival, listed)
+  claim is_just(costed.life, listed) and costed.is_matched(rival, listed)
 
-  life.any_order_is_read_alike(museum.life, listed, rival)
-  if is_listed(museum.life, rival) {
-    permutation_sorted(listed, rival, (a, b) => lies_before(museum.life, a, b))
+  life.any_order_is_read_alike(costed.life, listed, rival)
+  if is_listed(costed.life, rival) {
+    permutation_sorted(listed, rival, (a, b) => lies_before(costed.life, a, b))
   }
 }
 
-proof fn cost_counts(museum: Museum, shown: [ObjectId], six: [ObjectId]) {
+proof fn cost_counts(costed: CostedLife, shown: [ObjectId], six: [ObjectId]) {
   require every id: ObjectId {
-    museum.costs[id] == 7 * Int(not shown.has(id)) + Int(not museum.life.is_honest(id))
+    costed.costs[id] == 7 * Int(not shown.has(id)) + Int(not costed.life.is_honest(id))
   }
 
-  claim museum.total(six)
-    == 7 * swaps_to(six, shown) + six.size - count_true_faces(museum.life, six)
+  claim costed.total(six)
+    == 7 * swaps_to(six, shown) + six.size - count_true_faces(costed.life, six)
 
-  if six.size > 0 { cost_counts(museum, shown, six[..six.size - 1]) }
+  if six.size > 0 { cost_counts(costed, shown, six[..six.size - 1]) }
 }
 
 proof fn rank_is_nearness(
-  museum: Museum,
+  costed: CostedLife,
   shown: [ObjectId],
   six: List<ObjectId>,
   rival: [ObjectId],
 ) {
   require every id: ObjectId {
-    museum.costs[id] == 7 * Int(not shown.has(id)) + Int(not museum.life.is_honest(id))
+    costed.costs[id] == 7 * Int(not shown.has(id)) + Int(not costed.life.is_honest(id))
   }
 
-  require six.size == 6, rival.size == 6, museum.is_matched(rival, six)
+  require six.size == 6, rival.size == 6, costed.is_matched(rival, six)
 
-  claim is_as_near(museum.life, shown, six, rival)
+  claim is_as_near(costed.life, shown, six, rival)
 
-  cost_counts(museum, shown, six)
-  cost_counts(museum, shown, rival)
+  cost_counts(costed, shown, six)
+  cost_counts(costed, shown, rival)
 }
 
 // A full case that's no swaps from a just one is that case, in some order.
