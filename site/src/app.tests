@@ -1,10 +1,29 @@
 // Filling the case, starting another dancer, old saves, and what holds on every screen.
 import test_tabs { css, open_tab }
 import ./playing {
-  exhibit, fill_case, note, open_game, pick, prodigy, prodigy_ids, resume, start_bequest,
+  exhibit, fill_case, note, open_box, open_game, pick, prodigy, prodigy_ids, resume, start_bequest,
 }
 
 with test_tabs
+
+test "the first exhibition goes as README.md shows it" {
+  set_time_limit(120s)
+  tab = open_game()
+  expect tab.is_visible("Nives Morpurgo, dancer, 1903–1990") and open_box(tab) == "1910s"
+  fill_case(tab, prodigy)
+  expect tab.is_visible("Visitors see The Prodigy") and tab.is_visible("It explains 5 of 6 objects")
+  tab.click("Open the doors")
+  expect tab.texts(css(".guest:has(.objection) h3 b")) == ["Emil", "Colette"]
+  expect tab.texts(css(".objection"))
+    == ["1940–1948: Teaching, not Pain", "1970–1979: Love, not Solitude"]
+  expect tab.texts(css(".guest:has(.signature) h3 b")) == ["Harriet"]
+  expect tab.texts(css(".gift b")) == ["Metronome, 1948", "Scissors, 1958", "Ring, 1978"]
+  tab.click("Back to the storeroom")
+  expect tab.is_visible("Exhibition 2 of 3") and tab.is_visible("Signatures to spend: 1")
+  tab.click(css(".carton", text: "1910s"))
+  tab.click("What were these years about?")
+  expect tab.texts(css(".answer")) == ["The 1910s were about defiance."]
+}
 
 test "the eight boxes hold sixty objects, each in its own decade" {
   tab = open_tab("/")
