@@ -21,7 +21,7 @@ Everyone starts with bequest number 1, which is Nives Morpurgo's. If you've play
 "Another dancer" and choose 1.
 
 1. The box of the 1910s is open. Click **Medal, 1919** to put it in the case. A second click would
-   take it out.
+   take it out. The shadow and the story under it follow each choice.
 2. Open the next five boxes in turn, and click **Stained shoes, 1922**, **X-ray, 1933**,
    **Pill bottle, 1941**, **Red flag, 1956** and **Empty purse, 1960**. The page says "Visitors see
    The Prodigy" and "It explains 5 of 6 objects". The flag doesn't fit that story, so its shadow is
@@ -135,7 +135,8 @@ Saving has these accepted limits:
 
 - If two tabs save within a few hundredths of a second, one of the moves may be lost.
 - A browser's crash may take back up to a minute of moves, and so refund a hint.
-- A move in a tab that still runs the page from before there were hints loses them and their charges.
+- If a tab still runs the page from before there were hints, a move there loses the answers and
+  their charges together.
 - The game needs a site to itself. It's saved under the key "game", and a save that has none of its
   fields counts as a new game, with no notice.
 

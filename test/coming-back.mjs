@@ -1,6 +1,6 @@
 #!/usr/bin/env node
 // Back can bring a page out of the browser's cache, and it's then told that another tab may have
-// moved. If none has, it keeps the moves that it couldn't save.
+// moved. If none has, it keeps the moves that it couldn't save, but has nothing to undo.
 import assert from "node:assert/strict"
 import { saveOf, withPage } from "./helpers/chromium.mjs"
 
@@ -34,6 +34,7 @@ await withPage([], async page => {
     setTimeout(() => history.back())
   })
   await page.waitFor(() => window.isSamePage)
+  await page.waitFor(() => document.querySelector(".undo").disabled)
 
   await page.click(".object", "Door key, 1916")
   assert.deepEqual(await savedCase(), [53, 19, 15])
